@@ -1,0 +1,19 @@
+# Notes
+
+## Open questions
+- **When are two matches the same physical match?** We say: when they hold the same particles of
+  the event. So one decay can still hold several matches, if the pattern picks out only part of it.
+  `B0 -> pi+ ...` has two in a B0 with two pi+. `K_S0 -> pi0 [pi0 -> gamma gamma]` has two if both
+  pi0 decay that way, since the photons differ. Dropping one would lose a real match, so both are
+  reported, and the counts also give the number of decays, in which each parent counts once.
+- **What is the conjugate of a particle that the table leaves out?** We refuse to conjugate the
+  pattern. Guessing that it's its own antiparticle would silently lose matches.
+
+## Rules that must always hold
+1. Every real match is found, whatever order the event or the pattern lists its daughters in.
+2. Every match that I'm given really fits my pattern, or its conjugate if I asked for that.
+3. The same particles are never counted twice, whether by swapping identical daughters or by
+   conjugating a pattern that is its own mirror image.
+4. No particle fills two places in one match.
+5. Conjugation swaps every particle at every depth as my table says, and changes nothing else.
+6. I never get counts from a file that was only partly understood.
