@@ -1,0 +1,33 @@
+// The record of one collision: a tree of particles, each of which may decay into daughters.
+
+// A particle's position in its event.
+pub type ParticleId = Size
+
+pub const root: ParticleId = 0
+
+pub data Particle { name: Text, parent: ParticleId?, daughters: List<ParticleId> = [] }
+
+pub type Event { pub readonly particles: List<Particle> }
+  // An event is a tree: a daughter has just one parent, and comes after it.
+  claim every id, particle in @particles {
+    every daughter in particle.daughters {
+      id < daughter < @particles.size and @particles[daughter].parent == id
+    }
+  }
+
+// Starts an event whose root has this name.
+pub fn Event.new(name: Str) -> Event {
+  claim result.particles == [Particle { name, parent: none }]
+
+  Event { particles: [Particle { name, parent: none }] }
+}
+
+pub fn Event.add_daughter(edit self, parent: ParticleId, name: Str) -> ignorable ParticleId {
+  require parent < @particles.size
+  claim result == (old @particles).size and @particles.size == result + 1
+
+  id = @particles.size
+  @particles.push(Particle { name, parent })
+  @particles[parent].daughters.push(id)
+  id
+}

@@ -1,0 +1,69 @@
+// Reads decays as physicists write them, as in `D*+ -> [D0 -> K- pi+] pi+`.
+//
+// Square brackets do the grouping, because names such as psi(2S) have round ones.
+import scan { Scanner }
+import ./events { Event, ParticleId }
+
+const arrow = "->"
+const ellipsis = "..."
+
+fn new_scanner(text: Str) -> Scanner { scan.new(text, scan.Comments { line: "#" }) }
+
+// Returns whether a line has nothing but spaces and a comment.
+pub fn is_blank(line: Str) -> Bool {
+  var input = new_scanner(line)
+  input.skip_to_token() is none
+}
+
+// A no-break space is refused, since two names that it joined would silently match nothing.
+fn is_name_char(c: Char) -> Bool {
+  not (c is '[' | ']' | '#' or c.is_space() or c.is_unsafe_to_print())
+}
+
+fn is_at(input: Scanner, token: Str) -> Bool {
+  var ahead = copy input
+  ahead.eat(token)
+}
+
+fn read_name(edit input: Scanner) -> Str {
+  _ = input.skip_to_token()
+  start = input.offset()
+  while input.peek() is some(c) and is_name_char(c) {
+    if is_at(input, arrow) or is_at(input, ellipsis) { break }
+    _ = input.next()
+  }
+
+  if input.offset() == start { fail input.error("expected a particle's name") }
+  input.text_since(start)
+}
+
+// Reads an event, whose particles get their ids in the order that they're written.
+pub fn parse_event(text: Str) -> Event {
+  var input = new_scanner(text)
+  var event = Event.new(read_name(edit input))
+  if input.skip_to_token() is none { return event }
+  input.expect_token(arrow)
+
+  // The particles whose brackets are open. A list in place of recursion allows any depth.
+  var open = List<ParticleId>()
+  loop {
+    has_decay = input.eat_token("[")
+    id = event.add_daughter(open.last() else events.root, read_name(edit input))
+    if has_decay {
+      input.expect_token(arrow)
+      open.push(id)
+      continue
+    }
+
+    while is_at_decay_end(edit input) {
+      if open.pop() is none {
+        input.expect_end()
+        return event
+      }
+
+      input.expect_token("]")
+    }
+  }
+}
+
+fn is_at_decay_end(edit input: Scanner) -> Bool { input.skip_to_token() is none | some(']') }

@@ -1,0 +1,47 @@
+fn names(event: Event) -> List<Text> { event.particles.map(particle => particle.name) }
+
+fn event_error(text: Str) -> Text {
+  _ = parse_event(text) catch e { return "{e.column}: {e.message}" }
+  "accepted"
+}
+
+test "an event's particles are numbered as they're written" {
+  var expected = Event.new("D*+")
+  d0 = expected.add_daughter(events.root, "D0")
+  expected.add_daughter(d0, "K-")
+  expected.add_daughter(d0, "pi+")
+  expected.add_daughter(events.root, "pi+")
+
+  event = parse_event(each("D*+ -> [D0 -> K- pi+] pi+", "\tD*+->[ D0->K- pi+ ]pi+# slow pion"))
+  expect event == expected
+  expect event.particles.map(particle => particle.daughters) == [[1, 4], [2, 3], [], [], []]
+}
+
+test "names are spelled as physicists spell them" {
+  expect names(parse_event("psi(2S) -> J/psi K*(892)0 π⁺ eta' -211"))
+    == ["psi(2S)", "J/psi", "K*(892)0", "π⁺", "eta'", "-211"]
+  expect names(parse_event("tau-->pi- nu_tau")) == ["tau-", "pi-", "nu_tau"]
+  expect names(parse_event("gamma")) == ["gamma"]
+}
+
+test "a malformed event is refused, with the column of the mistake" {
+  expect event_error("") == "1: expected a particle's name"
+  expect event_error("A ->") == "5: expected a particle's name"
+  expect event_error("A -> [b -> ]") == "12: expected a particle's name"
+  expect event_error("A -> b -> c") == "8: expected a particle's name"
+  expect event_error("A -> b ...") == "8: expected a particle's name"
+  expect event_error("A -> b\u{a0}c") == "7: expected a particle's name"
+  expect event_error("A -> b\u{1b}") == "7: expected a particle's name"
+  expect event_error("A b") == "3: expected `->`"
+  expect event_error("A -> [b]") == "8: expected `->`"
+  expect event_error("A -> [b -> c") == "13: expected `]`"
+  expect event_error("A -> b]") == "7: expected the end"
+}
+
+test "an event can be very deep" {
+  depth = 100_000
+  event = parse_event("e- -> {"[e- -> ".repeat(depth)}e-{"]".repeat(depth)}")
+  expect event.particles.last()?.parent == depth
+}
+
+expect is_blank("") and is_blank("  # A -> b") and not is_blank("A # b")
