@@ -1,11 +1,15 @@
-// Reads decays as physicists write them, as in `D*+ -> [D0 -> K- pi+] pi+`.
+// Reads and writes decays as physicists do, as in `D*+ -> [D0 -> K- pi+] pi+`.
 //
 // Square brackets do the grouping, because names such as psi(2S) have round ones.
 import scan { Scanner }
 import ./events { Event, ParticleId }
+import ./patterns { Pattern }
 
 const arrow = "->"
 const ellipsis = "..."
+
+// Patterns are read and matched by recursion, which has to fit on the stack.
+pub const max_pattern_depth = 1000
 
 fn new_scanner(text: Str) -> Scanner { scan.new(text, scan.Comments { line: "#" }) }
 
@@ -67,3 +71,53 @@ pub fn parse_event(text: Str) -> Event {
 }
 
 fn is_at_decay_end(edit input: Scanner) -> Bool { input.skip_to_token() is none | some(']') }
+
+// Reads a pattern. It's written like an event, but a list of daughters may end with `...`.
+pub fn parse_pattern(text: Str) -> Pattern {
+  var input = new_scanner(text)
+  name = read_name(edit input)
+  if input.skip_to_token() is none { return Pattern { name } }
+
+  pattern = read_decay(edit input, name) catch TooDeep(_) {
+    fail input.error("decays are nested more than {max_pattern_depth} deep")
+  }
+
+  input.expect_end()
+  pattern
+}
+
+// Reads the arrow and the daughters that follow a parent's name.
+fn read_decay(edit input: Scanner, name: Str) -> Pattern {
+  max_depth max_pattern_depth
+
+  input.expect_token(arrow)
+  var daughters = List<Pattern>()
+  loop {
+    if input.eat_token("[") {
+      daughter_name = read_name(edit input)
+      daughters.push(read_decay(edit input, daughter_name))
+      input.expect_token("]")
+    } else {
+      daughters.push(Pattern { name: read_name(edit input) })
+    }
+
+    allows_extras = input.eat_token(ellipsis)
+    if allows_extras or is_at_decay_end(edit input) {
+      return Pattern { name, daughters, allows_extras }
+    }
+  }
+}
+
+// Writes a pattern as `parse_pattern` reads it.
+pub fn format_pattern(pattern: Pattern) -> Text {
+  if pattern.daughters.is_empty() { return pattern.name }
+
+  var text = "{pattern.name} {arrow}"
+  for daughter in pattern.daughters {
+    inner = format_pattern(daughter)
+    text.add(if daughter.daughters.is_empty() { " {inner}" } else { " [{inner}]" })
+  }
+
+  if pattern.allows_extras { text.add(" {ellipsis}") }
+  text
+}

@@ -45,3 +45,59 @@ test "an event can be very deep" {
 }
 
 expect is_blank("") and is_blank("  # A -> b") and not is_blank("A # b")
+
+fn pattern_error(text: Str) -> Text {
+  _ = parse_pattern(text) catch e { return "{e.column}: {e.message}" }
+  "accepted"
+}
+
+test "an ellipsis allows extra daughters in its own decay only" {
+  d0 = Pattern { name: "D0", daughters: [Pattern { name: "K-" }], allows_extras: true }
+  expect parse_pattern(each("D*+ -> [D0 -> K- ...] pi+", "D*+->[D0->K-...]pi+"))
+    == Pattern { name: "D*+", daughters: [d0, Pattern { name: "pi+" }] }
+}
+
+test "a pattern is written as it's read" {
+  text = each("A", "A -> b", "A -> b ...", "A -> [b -> [c -> d e ...] f] [b -> c] ...")
+  expect format_pattern(parse_pattern(text)) == text
+}
+
+test "a malformed pattern is refused, with the column of the mistake" {
+  expect pattern_error("") == "1: expected a particle's name"
+  expect pattern_error("A -> ...") == "6: expected a particle's name"
+  expect pattern_error("A -> b ... c") == "12: expected the end"
+  expect pattern_error("A -> [b -> c ... d]") == "18: expected `]`"
+  expect pattern_error("A -> [b]") == "8: expected `->`"
+  expect pattern_error("A -> b]") == "7: expected the end"
+}
+
+fn chain(decays: Size) -> Text {
+  "a -> {"[a -> ".repeat(decays - 1)}a{"]".repeat(decays - 1)}"
+}
+
+test "a pattern may nest 1000 decays, and no more" {
+  expect pattern_error(chain(1000)) == "accepted"
+  expect pattern_error(chain(1001)) == "6002: decays are nested more than 1000 deep"
+}
+
+table Token | text: Str {
+  word      | "a "
+  wide_word | "π"
+  dash      | "-"
+  decays    | "->"
+  opening   | "[b -> c "
+  closing   | "]"
+  extras    | "..."
+}
+
+test "the two readers accept the same text, apart from an ellipsis" (tokens: List<Token>) {
+  text = "A -> {tokens.map(token => token.text).join("")}"
+  if text.contains("...") {
+    expect parse_event(text) fails scan.ParseError { .. }
+  } else {
+    expect event_error(text) == pattern_error(text)
+  }
+
+  pattern = parse_pattern(text) catch _ { return }
+  expect parse_pattern(format_pattern(pattern)) == pattern
+}
