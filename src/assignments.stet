@@ -1,0 +1,102 @@
+// Shares out one particle's daughters among the places that a pattern declares for them.
+import graph
+import ./events { ParticleId }
+
+pub data Place {
+  // The daughter that each of this place's options takes. Several options may take the same one.
+  options: List<ParticleId>,
+  // Places of one kind are interchangeable, and have to list the same options in the same order.
+  kind: Size,
+}
+
+// The index of the option that's chosen for each place.
+pub type Choices = List<Size>
+
+// Whether these are choices for the first few places, with no daughter in two of them.
+pub spec fn is_valid(places: [Place], choices: [Size]) -> Bool {
+  choices.size <= places.size
+    and every i in 0..choices.size { choices[i] < places[i].options.size }
+    and every i in 0..choices.size {
+      every j in 0..i {
+        places[i].options[choices[i]] != places[j].options[choices[j]]
+      }
+    }
+}
+
+// Returns every way to give each place a daughter of its own. Of the ways that only differ by
+// swapping places of one kind, it returns the one whose choices rise.
+pub fn list_all(places: [Place]) -> List<Choices> {
+  claim every choices in result { choices.size == places.size and is_valid(places, choices) }
+
+  var ways: List<Choices> = [[]]
+  for filled in 0..places.size {
+    invariant every choices in ways { choices.size == filled and is_valid(places, choices) }
+
+    ways = ways.flat_map(choices => fill_next(places, choices))
+  }
+
+  ways
+}
+
+fn fill_next(places: [Place], choices: Choices) -> List<Choices> {
+  proved require choices.size < places.size and is_valid(places, choices)
+  claim every longer in result { longer.size == choices.size + 1 and is_valid(places, longer) }
+
+  place = places[choices.size]
+  later_of_kind = places[choices.size + 1..].count(later => later.kind == place.kind)
+  var ways = open_options(places, choices, place)
+    .filter(option => option < place.options.size - later_of_kind)
+    .map(option => choices + [option])
+
+  // Dead ends are dropped wherever the search branches, or they could multiply exponentially.
+  if ways.size > 1 { ways.retain(longer => can_finish(places, longer)) }
+  ways
+}
+
+// Returns the options that the choices so far leave open to a later place.
+fn open_options(places: [Place], choices: [Size], place: Place) -> List<Size> {
+  proved require is_valid(places, choices)
+  claim every option in result {
+    option < place.options.size
+      and every i, choice in choices { places[i].options[choice] != place.options[option] }
+  }
+
+  var taken = Set<ParticleId>(), first = 0
+  for i, choice in choices {
+    invariant every j in 0..i { taken.has(places[j].options[choices[j]]) }
+
+    taken.add(places[i].options[choice])
+    if places[i].kind == place.kind { first = choice + 1 }
+  }
+
+  var open = List<Size>()
+  for option in first..place.options.size {
+    if not taken.has(place.options[option]) { open.push(option) }
+  }
+
+  open
+}
+
+fn can_finish(places: [Place], choices: [Size]) -> Bool {
+  proved require is_valid(places, choices)
+
+  can_fill(places[choices.size..].map(place => {
+    open_options(places, choices, place).map(option => place.options[option])
+  }))
+}
+
+// Returns whether each place can have a daughter of its own, given the daughters that suit each.
+pub fn can_fill(candidates: [List<ParticleId>]) -> Bool {
+  // The places are the graph's first nodes, and the daughters are numbered after them.
+  var nodes = Map<ParticleId, Int>(), edges = List<(Int, Int)>()
+  for place, daughters in candidates {
+    for daughter in daughters {
+      new_node = candidates.size + nodes.size
+      edges.push((place, nodes.get_or_insert(daughter, new_node)))
+    }
+  }
+
+  network = graph.Network.undirected(candidates.size + nodes.size, edges)
+    else panic("one decay has more candidates than a graph can hold")
+  network.maximum_matching()[..candidates.size].all(partner => partner is not none)
+}

@@ -1,0 +1,30 @@
+fn place(kind: Size, options: [ParticleId]) -> Place { Place { options, kind } }
+
+fn first_ids(count: Size) -> List<ParticleId> { List.filled_by(count, id => id) }
+
+test "places of different kinds are filled in every order, and places of one kind in just one" {
+  expect list_all([place(0, [7, 8]), place(1, [7, 8])]) == [[0, 1], [1, 0]]
+  expect list_all([place(0, [7, 8]), place(0, [7, 8])]) == [[0, 1]]
+  expect list_all([place(0, [7, 8]), place(1, [9]), place(0, [7, 8])]) == [[0, 0, 1]]
+}
+
+test "two options that take the same daughter are never chosen together" {
+  expect list_all([place(0, [7, 7, 8]), place(0, [7, 7, 8])]) == [[0, 2], [1, 2]]
+  expect list_all([place(0, [7]), place(1, [7])]).is_empty()
+}
+
+test "an early place leaves the daughter that a later one needs" {
+  expect list_all([place(0, [7, 8]), place(1, [7])]) == [[1, 0]]
+  expect can_fill([[7, 8], [7]])
+  expect not can_fill([[7, 8, 9], [7], [7]])
+}
+
+test "many identical places take no search" {
+  expect list_all(List.filled(200, place(0, first_ids(200)))) == [first_ids(200)]
+}
+
+test "dead ends are dropped early" {
+  // The first 20 places can be filled in 10^11 ways, of which just one leaves room for the rest.
+  places = List.filled(20, place(0, first_ids(40))) + List.filled(20, place(1, first_ids(20)))
+  expect list_all(places).size == 1
+}
