@@ -1,0 +1,73 @@
+// Lays a pattern over one particle of an event, in every way that fits.
+import ./assignments { Place }
+import ./events { Event, ParticleId }
+import ./patterns { Pattern }
+
+// The particles that fill a pattern's places. It has the pattern's shape and order.
+pub data Placement { particle: ParticleId, daughters: List<Placement> = [] }
+
+// Returns the particles in the order that the pattern is written.
+pub fn Placement.particles(self) -> List<ParticleId> {
+  var particles: List<ParticleId> = [@particle]
+  for daughter in @daughters { particles.append(daughter.particles()) }
+  particles
+}
+
+// Two placements are the same physical match if they hold the same particles, in whichever places.
+pub fn Placement.identity(self) -> List<ParticleId> { @particles().sorted() }
+
+// Returns one placement for each set of particles that fits with `parent` at the top. They're in
+// order of identity.
+pub fn find_at(event: Event, parent: ParticleId, pattern: Pattern) -> List<Placement> {
+  require parent < event.particles.size
+
+  // One daughter can have a great many placements, so don't list them if another has none.
+  if not can_place(event, parent, pattern) { return [] }
+
+  var options = List<List<Placement>>()
+  for wanted in pattern.daughters {
+    var found = List<Placement>()
+    for daughter in event.particles[parent].daughters {
+      found.append(find_at(event, daughter, wanted))
+    }
+
+    options.push(found)
+  }
+
+  // Places that aren't interchangeable can still trade some particles, as `[a -> b]` and
+  // `[a -> b ...]` can, so the same set may have been reached twice.
+  var placements = combine(parent, options)
+  placements.sort_by(placement => placement.identity())
+  placements.dedup_by(placement => placement.identity())
+  placements
+}
+
+// Returns whether there's any placement, without listing them.
+fn can_place(event: Event, parent: ParticleId, pattern: Pattern) -> Bool {
+  particle = event.particles[parent]
+  if not pattern.accepts(particle.name, particle.daughters.size) { return false }
+
+  pattern.daughters.is_empty() or assignments.can_fill(pattern.daughters.map(wanted => {
+    particle.daughters.filter(daughter => can_place(event, daughter, wanted))
+  }))
+}
+
+// Returns the ways to choose one of the options for each of the parent's places.
+fn combine(parent: ParticleId, options: [List<Placement>]) -> List<Placement> {
+  assignments.list_all(to_places(options)).map(choices => Placement {
+    particle: parent,
+    daughters: List.filled_by(options.size, place => options[place][choices[place]]),
+  })
+}
+
+// Places are of one kind if the same particles can fill them. Comparing those, and not the
+// patterns, also catches identical daughters that are written in different ways.
+fn to_places(options: [List<Placement>]) -> List<Place> {
+  var kinds = Map<List<List<ParticleId>>, Size>(), places = List<Place>()
+  for index, placements in options {
+    kind = kinds.get_or_insert(placements.map(placement => placement.identity()), index)
+    places.push(Place { options: placements.map(placement => placement.particle), kind })
+  }
+
+  places
+}
