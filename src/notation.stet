@@ -2,6 +2,7 @@
 //
 // Square brackets do the grouping, because names such as psi(2S) have round ones.
 import scan { Scanner }
+import ./antiparticles { Table }
 import ./events { Event, ParticleId }
 import ./patterns { Pattern }
 
@@ -120,4 +121,23 @@ pub fn format_pattern(pattern: Pattern) -> Text {
 
   if pattern.allows_extras { text.add(" {ellipsis}") }
   text
+}
+
+// Reads a table of antiparticles, which has a line such as `pi+ pi-` or `pi0 pi0` for each pair.
+pub fn parse_table(text: Str) -> Table {
+  var table = Table.new()
+  for index, line in text.trim_prefix("\u{feff}").lines() {
+    if is_blank(line) { continue }
+    read_pair(edit table, line) catch e { fail scan.ParseError { ..e, line: index + 1 } }
+  }
+
+  table
+}
+
+fn read_pair(edit table: Table, line: Str) {
+  var input = new_scanner(line)
+  first = read_name(edit input)
+  second = read_name(edit input)
+  input.expect_end()
+  table.pair(first, second) catch e { fail input.error_at(0, e.text()) }
 }

@@ -101,3 +101,13 @@ test "the two readers accept the same text, apart from an ellipsis" (tokens: Lis
   pattern = parse_pattern(text) catch _ { return }
   expect parse_pattern(format_pattern(pattern)) == pattern
 }
+
+test "a table has a pair on each line" {
+  expect parse_table("\u{feff}pi+ pi-  # charged\r\n\n# neutral\npi0\tpi0").partners
+    == Map<Text, Text>.of_pairs([("pi+", "pi-"), ("pi-", "pi+"), ("pi0", "pi0")])
+}
+
+test "a table is refused for a missing name, a third name or a contradiction" {
+  line = each("pi0", "K+ K- K0", "K+ pi-")
+  expect parse_table("pi+ pi-\n\n{line}\ng g") fails scan.ParseError { line: 3, .. }
+}

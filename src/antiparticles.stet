@@ -1,0 +1,77 @@
+// The user's table of antiparticles, and the charge conjugate of a pattern.
+import ./patterns { Pattern }
+
+pub type Table { pub readonly partners: Map<Text, Text> }
+  // A particle is the antiparticle of its antiparticle.
+  claim every name, partner in @partners { @partners.get(partner) == name }
+
+pub data AlreadyPaired { name: Text, partner: Text }
+pub data NotInTable { name: Text }
+
+pub AlreadyPaired is Shown {
+  fn text(self) -> Text { "{@name} is already paired with {@partner}" }
+}
+
+pub NotInTable is Shown {
+  fn text(self) -> Text { "{@name} isn't in the table of antiparticles" }
+}
+
+pub fn Table.new() -> Table { Table { partners: Map() } }
+
+// Makes two particles each other's antiparticles. For one that is its own, give its name twice.
+pub fn Table.pair(edit self, first: Str, second: Str) {
+  claim if not (old @partners).has(first) and not (old @partners).has(second) { succeeds }
+  claim if succeeds { @partners.get(first) == second } else { identical(self, old self) }
+  claim every name, partner in old @partners { @partners.get(name) == partner }
+
+  if @partners.get(first) is some(partner) and partner != second {
+    fail AlreadyPaired { name: first, partner }
+  }
+
+  if @partners.get(second) is some(partner) and partner != first {
+    fail AlreadyPaired { name: second, partner }
+  }
+
+  @partners[first] = second
+  @partners[second] = first
+}
+
+// Whether `mirror` is `pattern` with every name swapped for its partner, and nothing else changed.
+pub spec fn is_conjugate(table: Table, pattern: Pattern, mirror: Pattern) -> Bool {
+  table.partners.get(pattern.name) == mirror.name
+    and mirror.allows_extras == pattern.allows_extras
+    and mirror.daughters.size == pattern.daughters.size
+    and every i, daughter in pattern.daughters {
+      is_conjugate(table, daughter, mirror.daughters[i])
+    }
+}
+
+pub spec fn has_every_name(table: Table, pattern: Pattern) -> Bool {
+  table.partners.has(pattern.name)
+    and every daughter in pattern.daughters { has_every_name(table, daughter) }
+}
+
+pub fn Table.conjugate(self, pattern: Pattern) -> Pattern {
+  claim succeeds == has_every_name(self, pattern)
+  claim if succeeds { is_conjugate(self, pattern, result) }
+
+  name = @partners.get(pattern.name) else fail NotInTable { name: pattern.name }
+  var daughters = List<Pattern>()
+  for daughter in pattern.daughters { daughters.push(@conjugate(daughter)) }
+  Pattern { name, daughters, allows_extras: pattern.allows_extras }
+}
+
+// Conjugating loses nothing, since doing it again gives the pattern back.
+pub proof fn conjugating_twice_restores(
+  table: Table,
+  pattern: Pattern,
+  once: Pattern,
+  twice: Pattern,
+) {
+  require is_conjugate(table, pattern, once), is_conjugate(table, once, twice)
+  claim twice == pattern
+
+  prove every i, daughter in pattern.daughters { twice.daughters[i] == daughter } by {
+    conjugating_twice_restores(table, daughter, once.daughters[i], twice.daughters[i])
+  }
+}
