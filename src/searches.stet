@@ -1,0 +1,55 @@
+// Finds a pattern, and its conjugate if that's wanted, anywhere in an event.
+import ./antiparticles { Table }
+import ./events { Event, ParticleId }
+import ./patterns { Pattern }
+import ./placements { Placement }
+
+pub type Search { pub readonly pattern: Pattern, pub readonly conjugate: Pattern? }
+
+pub data Match {
+  placement: Placement,
+  is_conjugate: Bool,  // This is false for particles that fit the pattern both ways.
+}
+
+pub fn Search.new(take pattern: Pattern) -> Search {
+  claim result.pattern == old pattern and result.conjugate is none
+
+  Search { pattern, conjugate: none }
+}
+
+// Fails if the table leaves out one of the pattern's particles.
+pub fn Search.with_conjugate(take pattern: Pattern, table: Table) -> Search {
+  claim succeeds == antiparticles.has_every_name(table, old pattern)
+  claim if succeeds {
+    result.pattern == old pattern
+      and result.conjugate is some(mirror)
+      and antiparticles.is_conjugate(table, result.pattern, mirror)
+  }
+
+  conjugate = table.conjugate(pattern)
+  Search { pattern, conjugate }
+}
+
+// Returns each physical match once, in order of the particles at their tops.
+pub fn Search.find(self, event: Event) -> List<Match> {
+  var matches = Map<List<ParticleId>, Match>()
+  for parent in 0..event.particles.size {
+    for placement in placements.find_at(event, parent, @pattern) {
+      add_if_new(edit matches, Match { placement, is_conjugate: false })
+    }
+
+    conjugate = @conjugate else continue
+    for placement in placements.find_at(event, parent, conjugate) {
+      add_if_new(edit matches, Match { placement, is_conjugate: true })
+    }
+  }
+
+  matches.values()
+}
+
+// It isn't enough to skip a conjugate that equals its pattern. `Z -> [tau+ -> x] [tau- -> x ...]`
+// differs from its conjugate, and yet the same particles can fit both.
+fn add_if_new(edit matches: Map<List<ParticleId>, Match>, take found: Match) {
+  identity = found.placement.identity()
+  if not matches.has(identity) { matches[identity] = found }
+}
