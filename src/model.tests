@@ -1,0 +1,170 @@
+// Compares the search with a model that tries every particle in every place. The model has its own
+// trees and its own conjugation, and only meets the real code through the notation.
+import random
+import ./notation
+import ./searches { Search }
+
+table Species | text: Str {
+  plus        | "a+"
+  minus       | "a-"
+  neutral     | "n"
+}
+
+table opposite(species: Species) -> Species {
+  :plus    => :minus
+  :minus   => :plus
+  :neutral => :neutral
+}
+
+// An event or a pattern is a list of these, in the order that they're written.
+data Node { species: Species, parent: Int?, allows_extras: Bool = false }
+
+fn daughter_count(tree: [Node], at: Int) -> Int { tree.count(node => node.parent == at) }
+
+// Returns whether a particle may fill the place that follows those that are filled.
+fn may_fill(pattern: [Node], event: [Node], filled: [Int], particle: Int) -> Bool {
+  place = pattern[filled.size]
+  if place.species != event[particle].species or filled.has(particle) { return false }
+  if place.parent is some(parent) and event[particle].parent != filled[parent] { return false }
+
+  declared = daughter_count(pattern, filled.size)
+  declared == 0 or place.allows_extras or declared == daughter_count(event, particle)
+}
+
+fn every_filling(pattern: [Node], event: [Node], filled: List<Int> = []) -> List<List<Int>> {
+  if filled.size == pattern.size { return [filled] }
+
+  var fillings = List<List<Int>>()
+  for particle in 0..event.size {
+    if may_fill(pattern, event, filled, particle) {
+      fillings.append(every_filling(pattern, event, filled + [particle]))
+    }
+  }
+
+  fillings
+}
+
+fn written(tree: [Node], at: Int = 0) -> Text {
+  if daughter_count(tree, at) == 0 { return tree[at].species.text }
+
+  var text = "{tree[at].species.text} ->"
+  for index, node in tree {
+    if node.parent == at { text.add(" {written(tree, index)}") }
+  }
+
+  if tree[at].allows_extras { text.add(" ...") }
+  if at == 0 { text } else { "[{text}]" }
+}
+
+// Returns how many matches there are.
+fn check_search(pattern: [Node], event: [Node], wants_conjugate: Bool) -> ignorable Size {
+  mirror = pattern.map(node => Node { ..node, species: opposite(node.species) })
+  direct = every_filling(pattern, event)
+  mirrored = if wants_conjugate { every_filling(mirror, event) } else { [] }
+  expected = Set.of((direct + mirrored).map(filling => filling.sorted())).keys().sorted()
+
+  parsed = notation.parse_pattern(written(pattern))
+  search = if wants_conjugate {
+    Search.with_conjugate(parsed, notation.parse_table("a+ a-\nn n"))
+  } else {
+    Search.new(parsed)
+  }
+
+  var actual = List<List<Int>>()
+  for found in search.find(notation.parse_event(written(event))) {
+    particles = found.placement.particles().map(id => Int(id))
+    expect if found.is_conjugate { mirrored.has(particles) } else { direct.has(particles) }
+    expect found.is_conjugate == direct.all(filling => filling.sorted() != particles.sorted())
+    actual.push(particles.sorted())
+  }
+
+  expect actual.sorted() == expected
+  expected.size
+}
+
+// Returns the nodes that the next one to be written could be a daughter of.
+fn open_parents(tree: [Node]) -> List<Int> {
+  var parents: List<Int> = [tree.size - 1]
+  while tree[parents[parents.size - 1]].parent is some(parent) { parents.push(parent) }
+  parents
+}
+
+// Returns every tree of up to this size that has a neutral root and charged particles below it.
+fn small_trees(max_size: Size) -> List<List<Node>> {
+  var trees: List<List<Node>> = [[Node { species: :neutral, parent: none }]], next = 0
+  while trees[next].size < max_size {
+    tree = trees[next]
+    for parent in open_parents(tree) {
+      for species in [Species.plus, Species.minus] { trees.push(tree + [Node { species, parent }]) }
+    }
+
+    next += 1
+  }
+
+  trees
+}
+
+// Returns the tree with each choice of which decays allow extra daughters.
+fn with_any_extras(tree: List<Node>) -> List<List<Node>> {
+  var patterns: List<List<Node>> = [tree]
+  for at in 0..tree.size {
+    if daughter_count(tree, at) == 0 { continue }
+    var loose = copy patterns
+    for edit pattern in loose { pattern[at].allows_extras = true }
+    patterns.append(loose)
+  }
+
+  patterns
+}
+
+test "every small pattern agrees with the model on every small event" {
+  set_time_limit(120s)
+  wants_conjugate = each(false, true)
+  events = small_trees(5)
+  for pattern in small_trees(4).flat_map(tree => with_any_extras(tree)) {
+    for event in events { check_search(pattern, event, wants_conjugate) }
+  }
+}
+
+fn random_event(edit rng: random.Rng) -> List<Node> {
+  // Few species and short chains make for many daughters that are alike.
+  first_species = rng.below(3)
+  var event: List<Node> = [Node { species: Species.all[rng.between(1, 2)], parent: none }]
+  for _ in 0..rng.below(13) {
+    parents = open_parents(event).reversed()
+    parent = parents[min(rng.below(parents.size), rng.between(1, 3))]
+    event.push(Node { species: Species.all[rng.between(first_species, 2)], parent })
+  }
+
+  event
+}
+
+// Adds a shuffled part of the event's decay at `at` to the pattern, so that it often fits.
+fn add_part(edit pattern: List<Node>, parent: Int?, event: [Node], at: Int, edit rng: random.Rng) {
+  place = pattern.size
+  pattern.push(Node { species: event[at].species, parent, allows_extras: rng.chance(0.7) })
+
+  var order = List.filled_by(event.size, index => index)
+  rng.shuffle(edit order)
+  for index in order {
+    if event[index].parent == at and pattern.size < 8 and rng.chance(0.7) {
+      add_part(edit pattern, place, event, index, edit rng)
+    }
+  }
+}
+
+test "larger patterns, with their daughters shuffled, agree with the model" {
+  set_time_limit(120s)
+  var rng = random.new(1), counts = List<Size>()
+  for _ in 0..3000 {
+    event = random_event(edit rng)
+    var pattern = List<Node>()
+    add_part(edit pattern, none, event, 0, edit rng)
+    counts.push(check_search(pattern, event, rng.chance(0.5)))
+  }
+
+  // The cases would show little if they all came out one way.
+  expect counts.count(count => count == 0) > 100
+  expect counts.count(count => count == 1) > 500
+  expect counts.count(count => count > 1) > 500
+}
