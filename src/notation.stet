@@ -5,6 +5,7 @@ import scan { Scanner }
 import ./antiparticles { Table }
 import ./events { Event, ParticleId }
 import ./patterns { Pattern }
+import ./placements { Placement }
 
 const arrow = "->"
 const ellipsis = "..."
@@ -120,6 +121,18 @@ pub fn format_pattern(pattern: Pattern) -> Text {
   }
 
   if pattern.allows_extras { text.add(" {ellipsis}") }
+  text
+}
+
+// Writes the matched particles with their ids, as in `D0#1 -> K-#3 pi+#2`.
+pub fn format_placement(event: Event, placement: Placement) -> Text {
+  var text = "{event.particles[placement.particle].name}#{placement.particle}"
+  if not placement.daughters.is_empty() { text.add(" {arrow}") }
+  for daughter in placement.daughters {
+    inner = format_placement(event, daughter)
+    text.add(if daughter.daughters.is_empty() { " {inner}" } else { " [{inner}]" })
+  }
+
   text
 }
 

@@ -111,3 +111,10 @@ test "a table is refused for a missing name, a third name or a contradiction" {
   line = each("pi0", "K+ K- K0", "K+ pi-")
   expect parse_table("pi+ pi-\n\n{line}\ng g") fails scan.ParseError { line: 3, .. }
 }
+
+test "a placement is written with its ids, and without the particles that it leaves out" {
+  event = parse_event("D*+ -> pi+ [D0 -> pi+ K-]")
+  d0 = Placement { particle: 2, daughters: [Placement { particle: 4 }] }
+  placement = Placement { particle: 0, daughters: [d0, Placement { particle: 1 }] }
+  expect format_placement(event, placement) == "D*+#0 -> [D0#2 -> K-#4] pi+#1"
+}
