@@ -21,9 +21,9 @@ pub fn is_blank(line: Str) -> Bool {
   input.skip_to_token() is none
 }
 
-// A no-break space is refused, since two names that it joined would silently match nothing.
+// No-break and zero-width spaces are refused, since a name with one would silently match nothing.
 fn is_name_char(c: Char) -> Bool {
-  not (c is '[' | ']' | '#' or c.is_space() or c.is_unsafe_to_print())
+  not (c is '[' | ']' | '#' | '\u{200b}' | '\u{feff}' or c.is_space() or c.is_unsafe_to_print())
 }
 
 fn is_at(input: Scanner, token: Str) -> Bool {
@@ -40,6 +40,12 @@ fn read_name(edit input: Scanner) -> Str {
   }
 
   if input.offset() == start { fail input.error("expected a particle's name") }
+
+  // Otherwise a printed match, such as `D0#1 -> K-#2`, would be read back as just `D0`.
+  if is_at(input, "#") {
+    fail input.error("a name can't have a #, and a comment needs a space first")
+  }
+
   input.text_since(start)
 }
 

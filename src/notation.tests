@@ -12,7 +12,7 @@ test "an event's particles are numbered as they're written" {
   expected.add_daughter(d0, "pi+")
   expected.add_daughter(events.root, "pi+")
 
-  event = parse_event(each("D*+ -> [D0 -> K- pi+] pi+", "\tD*+->[ D0->K- pi+ ]pi+# slow pion"))
+  event = parse_event(each("D*+ -> [D0 -> K- pi+] pi+", "\tD*+->[ D0->K- pi+ ]pi+ # slow pion"))
   expect event == expected
   expect event.particles.map(particle => particle.daughters) == [[1, 4], [2, 3], [], [], []]
 }
@@ -36,6 +36,13 @@ test "a malformed event is refused, with the column of the mistake" {
   expect event_error("A -> [b]") == "8: expected `->`"
   expect event_error("A -> [b -> c") == "13: expected `]`"
   expect event_error("A -> b]") == "7: expected the end"
+}
+
+test "text that would silently be misread is refused" {
+  expect event_error("D0#1 -> K-#2")
+    == "3: a name can't have a #, and a comment needs a space first"
+  expect event_error("\u{feff}A -> b") == "1: expected a particle's name"
+  expect event_error("A -> b\u{200b}") == "7: expected a particle's name"
 }
 
 test "an event can be very deep" {
