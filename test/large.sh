@@ -1,0 +1,29 @@
+#!/bin/sh
+# Runs the built program on long files, and on wide and deep decays whose counts are known.
+set -eu
+
+repeat() { awk -v text="$1" -v count="$2" 'BEGIN { while (count-- > 0) printf "%s", text }'; }
+
+# Checks how many matches a pattern has in the file events.
+expect_matches() {
+  "$PROGRAM" events --counts --conjugate table "$2" > out
+  actual=$(awk 'END { print $1 }' out)
+  [ "$actual" = "$1" ] || { echo "expected $1 matches, but got $actual"; exit 1; }
+}
+
+printf 'X X\ng g\npi+ pi-\n' > table
+
+repeat 'X -> g [X -> pi- pi+]\n' 500000 > events
+expect_matches 500000 'X -> pi+ pi-'
+
+echo "X -> $(repeat 'g ' 1000)" > events
+expect_matches 1 "$(cat events)"
+expect_matches 499500 'X -> g g ...'
+
+chain() { echo "X -> $(repeat '[X -> ' $(($1 - 1)))X$(repeat ']' $(($1 - 1)))"; }
+
+chain 1001 > events
+expect_matches 2 "$(chain 1000)"
+
+chain 200000 > events
+expect_matches 200000 'X -> X'
