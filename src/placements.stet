@@ -16,18 +16,37 @@ pub fn Placement.particles(self) -> List<ParticleId> {
 // Two placements are the same physical match if they hold the same particles, in whichever places.
 pub fn Placement.identity(self) -> List<ParticleId> { @particles().sorted() }
 
+// What it means for particles to fit a pattern.
+pub spec fn fits(event: Event, pattern: Pattern, placement: Placement) -> Bool {
+  particle = event.particles.get(placement.particle) else return false
+  declared = pattern.daughters.size
+  particle.name == pattern.name
+    and (declared == 0 or pattern.allows_extras or particle.daughters.size == declared)
+    and placement.daughters.size == declared
+    and placement.daughters.all_distinct(daughter => daughter.particle)
+    and every i, daughter in placement.daughters {
+      particle.daughters.has(daughter.particle) and fits(event, pattern.daughters[i], daughter)
+    }
+}
+
 // Returns one placement for each set of particles that fits with `parent` at the top. They're in
 // order of identity.
 pub fn find_at(event: Event, parent: ParticleId, pattern: Pattern) -> List<Placement> {
   require parent < event.particles.size
+  claim every found in result { found.particle == parent and fits(event, pattern, found) }
 
   // One daughter can have a great many placements, so don't list them if another has none.
   if not can_place(event, parent, pattern) { return [] }
 
   var options = List<List<Placement>>()
-  for wanted in pattern.daughters {
+  for at, wanted in pattern.daughters {
+    invariant options.size == at
+    invariant every i in 0..at { are_options(event, parent, pattern.daughters[i], options[i]) }
+
     var found = List<Placement>()
     for daughter in event.particles[parent].daughters {
+      invariant are_options(event, parent, wanted, found)
+
       found.append(find_at(event, daughter, wanted))
     }
 
@@ -42,8 +61,23 @@ pub fn find_at(event: Event, parent: ParticleId, pattern: Pattern) -> List<Place
   placements
 }
 
+spec fn are_options(
+  event: Event,
+  parent: ParticleId,
+  wanted: Pattern,
+  options: [Placement],
+) -> Bool {
+  parent < event.particles.size and every option in options {
+    event.particles[parent].daughters.has(option.particle) and fits(event, wanted, option)
+  }
+}
+
 // Returns whether there's any placement, without listing them.
 fn can_place(event: Event, parent: ParticleId, pattern: Pattern) -> Bool {
+  claim if result {
+    pattern.accepts(event.particles[parent].name, event.particles[parent].daughters.size)
+  }
+
   particle = event.particles[parent]
   if not pattern.accepts(particle.name, particle.daughters.size) { return false }
 
@@ -54,6 +88,13 @@ fn can_place(event: Event, parent: ParticleId, pattern: Pattern) -> Bool {
 
 // Returns the ways to choose one of the options for each of the parent's places.
 fn combine(parent: ParticleId, options: [List<Placement>]) -> List<Placement> {
+  claim every found in result {
+    found.particle == parent
+      and found.daughters.size == options.size
+      and found.daughters.all_distinct(daughter => daughter.particle)
+      and every i, daughter in found.daughters { options[i].has(daughter) }
+  }
+
   assignments.list_all(to_places(options)).map(choices => Placement {
     particle: parent,
     daughters: List.filled_by(options.size, place => options[place][choices[place]]),
@@ -63,6 +104,9 @@ fn combine(parent: ParticleId, options: [List<Placement>]) -> List<Placement> {
 // Places are of one kind if the same particles can fill them. Comparing those, and not the
 // patterns, also catches identical daughters that are written in different ways.
 fn to_places(options: [List<Placement>]) -> List<Place> {
+  claim result.size == options.size
+  claim every i, place in result { place.options == options[i].map(option => option.particle) }
+
   var kinds = Map<List<List<ParticleId>>, Size>(), places = List<Place>()
   for index, placements in options {
     kind = kinds.get_or_insert(placements.map(placement => placement.identity()), index)

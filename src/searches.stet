@@ -30,8 +30,18 @@ pub fn Search.with_conjugate(take pattern: Pattern, table: Table) -> Search {
   Search { pattern, conjugate }
 }
 
+pub spec fn is_real(search: Search, event: Event, found: Match) -> Bool {
+  if not found.is_conjugate {
+    return placements.fits(event, search.pattern, found.placement)
+  }
+
+  search.conjugate is some(mirror) and placements.fits(event, mirror, found.placement)
+}
+
 // Returns each physical match once, in order of the particles at their tops.
 pub fn Search.find(self, event: Event) -> List<Match> {
+  claim every found in result { is_real(self, event, found) }
+
   var matches = Map<List<ParticleId>, Match>()
   for parent in 0..event.particles.size {
     for placement in placements.find_at(event, parent, @pattern) {
