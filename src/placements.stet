@@ -3,13 +3,31 @@ import ./assignments { Place }
 import ./events { Event, ParticleId }
 import ./patterns { Pattern }
 
+part proofs/placements
+
 // The particles that fill a pattern's places. It has the pattern's shape and order.
 pub data Placement { particle: ParticleId, daughters: List<Placement> = [] }
 
+pub spec fn places_filled_by(id: ParticleId, placement: Placement) -> Int {
+  below = placement.daughters.sum(daughter => places_filled_by(id, daughter))
+  if placement.particle == id { below + 1 } else { below }
+}
+
 // Returns the particles in the order that the pattern is written.
 pub fn Placement.particles(self) -> List<ParticleId> {
+  claim every id: ParticleId { result.count_of(id) == places_filled_by(id, self) }
+
   var particles: List<ParticleId> = [@particle]
-  for daughter in @daughters { particles.append(daughter.particles()) }
+  for at, daughter in @daughters {
+    invariant every id: ParticleId {
+      particles.count_of(id)
+        == (if @particle == id { 1 } else { 0 })
+          + @daughters[..at].sum(done => places_filled_by(id, done))
+    }
+
+    particles.append(daughter.particles())
+  }
+
   particles
 }
 

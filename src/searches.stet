@@ -57,6 +57,24 @@ pub fn Search.find(self, event: Event) -> List<Match> {
   matches.values()
 }
 
+pub proof fn no_particle_fills_two_places(
+  search: Search,
+  event: Event,
+  found: Match,
+  id: ParticleId,
+) {
+  require is_real(search, event, found)
+  claim found.placement.particles().count_of(id) <= 1
+
+  pattern = if found.is_conjugate and search.conjugate is some(mirror) {
+    mirror
+  } else {
+    search.pattern
+  }
+
+  placements.fills_at_most_one_place(event, pattern, found.placement, id)
+}
+
 // It isn't enough to skip a conjugate that equals its pattern. `Z -> [tau+ -> x] [tau- -> x ...]`
 // differs from its conjugate, and yet the same particles can fit both.
 fn add_if_new(edit matches: Map<List<ParticleId>, Match>, take found: Match) {
