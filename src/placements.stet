@@ -32,7 +32,21 @@ pub fn Placement.particles(self) -> List<ParticleId> {
 }
 
 // Two placements are the same physical match if they hold the same particles, in whichever places.
-pub fn Placement.identity(self) -> List<ParticleId> { @particles().sorted() }
+pub spec fn is_same_match(a: Placement, b: Placement) -> Bool {
+  every id: ParticleId { places_filled_by(id, a) == places_filled_by(id, b) }
+}
+
+pub spec fn is_identity_of(ids: [ParticleId], placement: Placement) -> Bool {
+  (every i in 1..ids.size { ids[i - 1] <= ids[i] })
+    and every id: ParticleId { ids.count_of(id) == places_filled_by(id, placement) }
+}
+
+// Returns a key that two placements share just when they're the same physical match.
+pub fn Placement.identity(self) -> List<ParticleId> {
+  claim is_identity_of(result, self)
+
+  @particles().sorted()
+}
 
 // What it means for particles to fit a pattern.
 pub spec fn fits(event: Event, pattern: Pattern, placement: Placement) -> Bool {

@@ -41,20 +41,31 @@ pub spec fn is_real(search: Search, event: Event, found: Match) -> Bool {
 // Returns each physical match once, in order of the particles at their tops.
 pub fn Search.find(self, event: Event) -> List<Match> {
   claim every found in result { is_real(self, event, found) }
+  claim every i in 0..result.size {
+    every j in 0..i {
+      not placements.is_same_match(result[i].placement, result[j].placement)
+    }
+  }
 
-  var matches = Map<List<ParticleId>, Match>()
+  var matches = MatchSet { by_identity: Map() }
   for parent in 0..event.particles.size {
+    invariant matches.are_real(self, event)
+
     for placement in placements.find_at(event, parent, @pattern) {
-      add_if_new(edit matches, Match { placement, is_conjugate: false })
+      invariant matches.are_real(self, event)
+
+      matches.add(Match { placement, is_conjugate: false })
     }
 
     conjugate = @conjugate else continue
     for placement in placements.find_at(event, parent, conjugate) {
-      add_if_new(edit matches, Match { placement, is_conjugate: true })
+      invariant matches.are_real(self, event)
+
+      matches.add(Match { placement, is_conjugate: true })
     }
   }
 
-  matches.values()
+  matches.list()
 }
 
 pub proof fn no_particle_fills_two_places(
@@ -75,9 +86,35 @@ pub proof fn no_particle_fills_two_places(
   placements.fills_at_most_one_place(event, pattern, found.placement, id)
 }
 
-// It isn't enough to skip a conjugate that equals its pattern. `Z -> [tau+ -> x] [tau- -> x ...]`
-// differs from its conjugate, and yet the same particles can fit both.
-fn add_if_new(edit matches: Map<List<ParticleId>, Match>, take found: Match) {
+// Keeps the first match for each set of particles. It wouldn't be enough to skip a conjugate that
+// equals its pattern: `Z -> [tau+ -> x] [tau- -> x ...]` doesn't, yet the same particles can fit
+// both.
+type MatchSet { by_identity: Map<List<ParticleId>, Match> }
+  claim every ids, found in @by_identity { placements.is_identity_of(ids, found.placement) }
+
+spec fn MatchSet.are_real(self, search: Search, event: Event) -> Bool {
+  every found in @by_identity.values() { is_real(search, event, found) }
+}
+
+fn MatchSet.add(edit self, take found: Match) {
   identity = found.placement.identity()
-  if not matches.has(identity) { matches[identity] = found }
+  if not @by_identity.has(identity) { @by_identity[identity] = found }
+}
+
+fn MatchSet.list(self) -> List<Match> {
+  spec entries = @by_identity.entry_list()
+  prove every i in 0..entries.size {
+    every j in 0..i {
+      not placements.is_same_match(entries[i].value.placement, entries[j].value.placement)
+    }
+  } by {
+    placements.same_match_has_same_identity(
+      entries[i].value.placement,
+      entries[i].key,
+      entries[j].value.placement,
+      entries[j].key,
+    )
+  }
+
+  @by_identity.values()
 }

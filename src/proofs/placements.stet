@@ -94,3 +94,16 @@ pub proof fn fills_at_most_one_place(
     below_daughter_is_below_parent(event, id, user.particle, placement.particle)
   }
 }
+
+// Why a table that's keyed by identity holds each physical match once.
+pub proof fn same_match_has_same_identity(
+  a: Placement,
+  a_ids: [ParticleId],
+  b: Placement,
+  b_ids: [ParticleId],
+) {
+  require is_identity_of(a_ids, a), is_identity_of(b_ids, b)
+  claim is_same_match(a, b) == (a_ids == b_ids)
+
+  if is_same_match(a, b) { permutation_sorted(a_ids, b_ids, (x, y) => x < y) }
+}
