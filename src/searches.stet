@@ -52,15 +52,11 @@ pub fn Search.find(self, event: Event) -> List<Match> {
     invariant matches.are_real(self, event)
 
     for placement in placements.find_at(event, parent, @pattern) {
-      invariant matches.are_real(self, event)
-
       matches.add(Match { placement, is_conjugate: false })
     }
 
     conjugate = @conjugate else continue
     for placement in placements.find_at(event, parent, conjugate) {
-      invariant matches.are_real(self, event)
-
       matches.add(Match { placement, is_conjugate: true })
     }
   }

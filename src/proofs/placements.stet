@@ -84,10 +84,6 @@ pub proof fn fills_at_most_one_place(
     fills_at_most_one_place(event, pattern.daughters[i], daughter, id)
   }
 
-  prove every daughter in placement.daughters {
-    parent_of(event, daughter.particle) == placement.particle
-  }
-
   at_most_one_sibling_uses(event, placement.particle, placement.daughters, id)
   if placement.daughters.first_where(each => is_at_or_below(event, id, each.particle))
       is some(user) {
