@@ -17,3 +17,17 @@
 4. No particle fills two places in one match.
 5. Conjugation swaps every particle at every depth as my table says, and changes nothing else.
 6. I never get counts from a file that was only partly understood.
+
+## Other rules
+- A pattern's daughters are direct daughters. An intermediate resonance is never skipped.
+- A decay names at least one daughter, so `K+ -> ...` is refused. There's no way to ask that a
+  particle doesn't decay.
+- Patterns are counted separately, so the same particles can count under two of them. Two matches
+  may share some particles.
+- `--conjugate` applies to every pattern of the run.
+- The table may repeat a pair, but not give a particle two antiparticles.
+- A `#` straight after a name is refused, so that a printed match isn't misread as a bare name.
+- Matches are printed by event, then by pattern, then by top particle. Those from before a bad event
+  have already been printed when the run stops.
+- A written pattern may nest 1,000 decays, which keeps it within the stack. Events have no limit.
+- Events are read one at a time, but all of one pattern's matches in one event are held in memory.
