@@ -27,6 +27,9 @@
 - `--conjugate` applies to every pattern of the run.
 - The table may repeat a pair, but not give a particle two antiparticles.
 - A `#` straight after a name is refused, so that a printed match isn't misread as a bare name.
+- Lines end with LF or CR LF. Anything else that some programs end a line with is refused, even in a
+  comment: a bare CR, NUL, VT, FF, FS, GS, RS, U+0085, U+2028 and U+2029. A CR or an FF is let
+  through if only spaces follow it. A pattern may run over several lines.
 - Matches are printed by event, then by pattern, then by top particle. Those from before a bad event
   have already been printed when the run stops.
 - A written pattern may nest 1,000 decays, which keeps it within the stack. Events have no limit.

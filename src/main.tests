@@ -69,6 +69,15 @@ test "a bad event stops the run, with no counts" with scenarios {
   })
 }
 
+test "a file whose lines end with bare carriage returns is refused" with scenarios {
+  with_tool(() => {
+    expect run_command("- D0", input: "# run 7\rD0 -> K- pi+\rD0 -> K- pi+\r")
+      == refusal("-:1:8: a line has to end with LF or CR LF")
+    expect run_command("- D0", input: "D0 -> K- pi+\rD0\r")
+      == refusal("-:1:13: a line has to end with LF or CR LF")
+  })
+}
+
 test "a bad pattern or table is refused before any event is read" with scenarios {
   with_tool(() => {
     expect run_command("events pi+ 'Z ->'")

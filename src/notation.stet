@@ -2,6 +2,7 @@
 //
 // Square brackets do the grouping, because names such as psi(2S) have round ones.
 import scan { Scanner }
+import unicode
 import ./antiparticles { Table }
 import ./events { Event, ParticleId }
 import ./patterns { Pattern }
@@ -13,11 +14,35 @@ const ellipsis = "..."
 // Patterns are read and matched by recursion, which has to fit on the stack.
 pub const max_pattern_depth = 1000
 
-fn new_scanner(text: Str) -> Scanner { scan.new(text, scan.Comments { line: "#" }) }
+// Fails if the text has a foreign line end, since that would let a comment swallow the lines after
+// it, or join two events into one.
+fn new_scanner(text: Str) -> Scanner {
+  input = scan.new(text, scan.Comments { line: "#" })
+  if find_foreign_line_end(text.trim_end()) is some(at) {
+    fail input.error_at(at, "a line has to end with LF or CR LF")
+  }
+
+  input
+}
+
+// Returns the offset of the first thing, other than LF or CR LF, that some programs end lines with.
+fn find_foreign_line_end(text: Str) -> Size? {
+  // Nearly every line is printable ASCII, which is quicker to rule out than to decode.
+  if text.bytes.count(byte => byte is not ' '..='~') == 0 { return none }
+
+  for (at, c) in unicode.char_indices(text) {
+    if c == '\r' and text.get(at + 1) != '\n' { return at }
+    if c is '\0' | '\u{b}' | '\u{c}' | '\u{1c}'..='\u{1e}' | '\u{85}' | '\u{2028}' | '\u{2029}' {
+      return at
+    }
+  }
+
+  none
+}
 
 // Returns whether a line has nothing but spaces and a comment.
 pub fn is_blank(line: Str) -> Bool {
-  var input = new_scanner(line)
+  var input = new_scanner(line) catch _ { return false }
   input.skip_to_token() is none
 }
 

@@ -45,6 +45,34 @@ test "text that would silently be misread is refused" {
   expect event_error("A -> b\u{200b}") == "7: expected a particle's name"
 }
 
+test "a foreign line end can't hide or join what follows it" {
+  end = each(
+    "\r",
+    "\0",
+    "\u{b}",
+    "\u{c}",
+    "\u{1c}",
+    "\u{1d}",
+    "\u{1e}",
+    "\u{85}",
+    "\u{2028}",
+    "\u{2029}",
+  )
+  refusal = "7: a line has to end with LF or CR LF"
+  expect not is_blank("# run7{end}A -> b")
+  expect event_error("# run7{end}A -> b") == refusal
+  expect event_error("A -> b{end}C") == refusal
+  expect event_error("A # π {end}C") == refusal
+  expect pattern_error("A -> b{end}c") == refusal
+  expect parse_table("g g\n# pion{end}pi+ pi-") fails scan.ParseError { line: 2, column: 7, .. }
+  expect parse_table("g g\npi+   {end}pi-") fails scan.ParseError { line: 2, column: 7, .. }
+}
+
+test "a pattern may run over several lines, and end with any space" {
+  expect parse_pattern(each("A -> b # first\n c\n", "A -> b # first\r\n c\r\r\n", "A -> b c\r"))
+    == parse_pattern("A -> b c")
+}
+
 test "an event can be very deep" {
   depth = 100_000
   event = parse_event("e- -> {"[e- -> ".repeat(depth)}e-{"]".repeat(depth)}")
