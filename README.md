@@ -46,8 +46,8 @@ An event file has one event on each line, written like a pattern without `...`. 
 antiparticles has a pair on each line, such as `pi+ pi-`, or `pi0 pi0` for a particle that is its
 own. It has to list every particle in the patterns. In both files, `#` begins a comment.
 
-Names are compared exactly, and can't contain spaces, control characters, `[`, `]`, `#`, `->` or
-`...`. So `psi(2S)`, `π⁺` and `-211` are all names.
+Names are compared exactly, and can't contain spaces, control or invisible characters, `[`, `]`, `#`,
+`->` or `...`. So `psi(2S)`, `π⁺` and `-211` are all names.
 
 ## The library
 

@@ -46,9 +46,10 @@ pub fn is_blank(line: Str) -> Bool {
   input.skip_to_token() is none
 }
 
-// No-break and zero-width spaces are refused, since a name with one would silently match nothing.
+// What can't be seen is refused, since a name with it would silently match nothing.
 fn is_name_char(c: Char) -> Bool {
-  not (c is '[' | ']' | '#' | '\u{200b}' | '\u{feff}' or c.is_space() or c.is_unsafe_to_print())
+  if c is '!'..='~' { return c is not '[' | ']' | '#' }
+  not (c.is_space() or c.is_unsafe_to_print() or unicode.is_default_ignorable(c))
 }
 
 fn is_at(input: Scanner, token: Str) -> Bool {

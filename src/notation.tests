@@ -45,6 +45,11 @@ test "text that would silently be misread is refused" {
   expect event_error("A -> b\u{200b}") == "7: expected a particle's name"
 }
 
+test "a name can't have a character that is invisible" {
+  invisible = each("\u{ad}", "\u{200c}", "\u{200d}", "\u{2060}", "\u{fe0f}", "\u{feff}")
+  expect event_error("A -> b{invisible}") == "7: expected a particle's name"
+}
+
 test "a foreign line end can't hide or join what follows it" {
   end = each(
     "\r",
