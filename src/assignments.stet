@@ -85,8 +85,54 @@ fn can_finish(places: [Place], choices: [Size]) -> Bool {
   }))
 }
 
+// Whether these picks give each place a daughter of its own, from those that suit it.
+pub spec fn is_filling(candidates: [List<ParticleId>], picks: [ParticleId]) -> Bool {
+  picks.size == candidates.size
+    and picks.all_distinct(pick => pick)
+    and every i in 0..picks.size { candidates[i].has(picks[i]) }
+}
+
 // Returns whether each place can have a daughter of its own, given the daughters that suit each.
+// A wrong no would lose matches, so it only says no to a shortage that it has counted. A wrong yes
+// would only cost time.
 pub fn can_fill(candidates: [List<ParticleId>]) -> Bool {
+  claim every picks: List<ParticleId> {
+    if is_filling(candidates, picks) { result }
+  }
+
+  if candidates.any(daughters => daughters.is_empty()) { return false }
+  rivals = find_rivals(candidates) else return true
+  not has_shortage(candidates, rivals)
+}
+
+// Returns whether these places have too few daughters between them.
+fn has_shortage(candidates: [List<ParticleId>], rivals: [Size]) -> Bool {
+  require every place in rivals { place < candidates.size }
+  claim every picks: List<ParticleId> {
+    if is_filling(candidates, picks) { not result }
+  }
+
+  places = Set.of(rivals).keys()
+  daughters = Set.of(places.flat_map(place => candidates[place])).keys()
+  prove every picks: List<ParticleId> {
+    if is_filling(candidates, picks) { places.size <= daughters.size }
+  } by {
+    prove places.all_distinct(place => place)
+    prove every place in places { place < picks.size }
+    prove places.all_distinct(place => picks[place])
+    prove every place in places { candidates[place].has(picks[place]) }
+    prove every place in places { daughters.has(picks[place]) }
+    spec picked = places.map(place => picks[place])
+    prove picked.all_distinct(pick => pick)
+    prove every pick in picked { daughters.has(pick) }
+    pigeonhole(picked, pick => pick, daughters)
+  }
+
+  daughters.size < places.size
+}
+
+// Fills as many places as it can. If one is left over, returns it and all that compete with it.
+fn find_rivals(candidates: [List<ParticleId>]) -> List<Size>? {
   // The places are the graph's first nodes, and the daughters are numbered after them.
   var nodes = Map<ParticleId, Int>(), edges = List<(Int, Int)>()
   for place, daughters in candidates {
@@ -98,5 +144,20 @@ pub fn can_fill(candidates: [List<ParticleId>]) -> Bool {
 
   network = graph.Network.undirected(candidates.size + nodes.size, edges)
     else panic("one decay has more candidates than a graph can hold")
-  network.maximum_matching()[..candidates.size].all(partner => partner is not none)
+  partners = network.maximum_matching()
+  left_over = try partners[..candidates.size].find_where(partner => partner is none)
+
+  var rivals: List<Size> = [left_over], is_listed = List.filled(candidates.size, false), next = 0
+  while next < rivals.size {
+    for daughter in network.successors(rivals[next]) {
+      if partners[daughter] is some(holder) and not is_listed[holder] {
+        is_listed[holder] = true
+        rivals.push(holder)
+      }
+    }
+
+    next += 1
+  }
+
+  rivals
 }

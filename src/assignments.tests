@@ -28,3 +28,23 @@ test "dead ends are dropped early" {
   places = List.filled(20, place(0, first_ids(40))) + List.filled(20, place(1, first_ids(20)))
   expect list_all(places).size == 1
 }
+
+fn can_fill_by_trial(candidates: [List<ParticleId>], taken: List<ParticleId> = []) -> Bool {
+  taken.size == candidates.size or candidates[taken.size].any(daughter => {
+    not taken.has(daughter) and can_fill_by_trial(candidates, taken + [daughter])
+  })
+}
+
+// That a shortage is always noticed isn't proved, and the search's speed depends on it.
+test "four places can be filled from four daughters just when trial finds a way" {
+  subsets = List.filled_by(16, bits => first_ids(4).filter(id => ((bits >> id) & 1) == 1))
+  first = subsets[each(0..16)]
+  for second in subsets {
+    for third in subsets {
+      for fourth in subsets {
+        candidates = [first, second, third, fourth]
+        expect can_fill(candidates) == can_fill_by_trial(candidates)
+      }
+    }
+  }
+}
