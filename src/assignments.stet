@@ -2,6 +2,8 @@
 import graph
 import ./events { ParticleId }
 
+part proofs/assignments
+
 pub data Place {
   // The daughter that each of this place's options takes. Several options may take the same one.
   options: List<ParticleId>,
@@ -23,16 +25,53 @@ pub spec fn is_valid(places: [Place], choices: [Size]) -> Bool {
     }
 }
 
+pub spec fn kinds_agree(places: [Place]) -> Bool {
+  every i in 0..places.size {
+    every j in 0..places.size {
+      if places[i].kind == places[j].kind { places[i].options == places[j].options }
+    }
+  }
+}
+
+// Whether these choices fill every place, and rise from one place of a kind to the next.
+pub spec fn is_rising_way(places: [Place], way: [Size]) -> Bool {
+  way.size == places.size and is_valid(places, way) and every i in 0..way.size {
+    every j in 0..i {
+      if places[j].kind == places[i].kind { way[j] < way[i] }
+    }
+  }
+}
+
 // Returns every way to give each place a daughter of its own. Of the ways that only differ by
 // swapping places of one kind, it returns the one whose choices rise.
 pub fn list_all(places: [Place]) -> List<Choices> {
   claim every choices in result { choices.size == places.size and is_valid(places, choices) }
+  claim every way: Choices {
+    if kinds_agree(places) and is_rising_way(places, way) { result.has(way) }
+  }
 
   var ways: List<Choices> = [[]]
   for filled in 0..places.size {
     invariant every choices in ways { choices.size == filled and is_valid(places, choices) }
+    invariant every way: Choices {
+      if kinds_agree(places) and is_rising_way(places, way) {
+        any choices in ways { leads_to(places, choices, way) }
+      }
+    }
 
-    ways = ways.flat_map(choices => fill_next(places, choices))
+    longer_ways = ways.flat_map(choices => fill_next(places, choices))
+    prove every way: Choices {
+      if kinds_agree(places) and is_rising_way(places, way) {
+        any longer in longer_ways { leads_to(places, longer, way) }
+      }
+    } by {
+      if ways.find_where(choices => leads_to(places, choices, way)) is some(at) {
+        prove every longer in fill_next(places, ways[at]) { longer_ways.has(longer) }
+        prove any longer in fill_next(places, ways[at]) { leads_to(places, longer, way) }
+      }
+    }
+
+    ways = longer_ways
   }
 
   ways
@@ -41,15 +80,44 @@ pub fn list_all(places: [Place]) -> List<Choices> {
 fn fill_next(places: [Place], choices: Choices) -> List<Choices> {
   proved require choices.size < places.size and is_valid(places, choices)
   claim every longer in result { longer.size == choices.size + 1 and is_valid(places, longer) }
+  claim every way: Choices {
+    if kinds_agree(places) and leads_to(places, choices, way) {
+      any longer in result { leads_to(places, longer, way) }
+    }
+  }
 
   place = places[choices.size]
   later_of_kind = places[choices.size + 1..].count(later => later.kind == place.kind)
-  var ways = open_options(places, choices, place)
+  open = open_options(places, choices, place)
+  ways = open
     .filter(option => option < place.options.size - later_of_kind)
     .map(option => choices + [option])
 
+  prove every way: Choices {
+    if kinds_agree(places) and leads_to(places, choices, way) {
+      any longer in ways { leads_to(places, longer, way) }
+    }
+  } by {
+    leaves_room(places, way, place.kind, choices.size, choices.size + 1)
+    later_choice_is_open(places, choices, way, choices.size)
+    prove open.has(way[choices.size])
+    prove leads_to(places, choices + [way[choices.size]], way)
+  }
+
   // Dead ends are dropped wherever the search branches, or they could multiply exponentially.
-  if ways.size > 1 { ways.retain(longer => can_finish(places, longer)) }
+  if ways.size > 1 { without_dead_ends(places, ways) } else { ways }
+}
+
+fn without_dead_ends(places: [Place], take ways: List<Choices>) -> List<Choices> {
+  proved require every choices in ways { is_valid(places, choices) }
+  claim every choices in result { (old ways).has(choices) }
+  claim every way: Choices {
+    every choices in old ways {
+      if leads_to(places, choices, way) { result.has(choices) }
+    }
+  }
+
+  ways.retain(choices => can_finish(places, choices))
   ways
 }
 
@@ -61,9 +129,19 @@ fn open_options(places: [Place], choices: [Size], place: Place) -> List<Size> {
       and every i, choice in choices { places[i].options[choice] != place.options[option] }
   }
 
+  claim every option in 0..place.options.size {
+    if is_open(places, choices, place, option) { result.has(option) }
+  }
+
   var taken = Set<ParticleId>(), first = 0
   for i, choice in choices {
     invariant every j in 0..i { taken.has(places[j].options[choices[j]]) }
+    invariant every id in taken {
+      any j in 0..i { places[j].options[choices[j]] == id }
+    }
+
+    invariant first == 0
+      or any j in 0..i { places[j].kind == place.kind and first == choices[j] + 1 }
 
     taken.add(places[i].options[choice])
     if places[i].kind == place.kind { first = choice + 1 }
@@ -79,10 +157,28 @@ fn open_options(places: [Place], choices: [Size], place: Place) -> List<Size> {
 
 fn can_finish(places: [Place], choices: [Size]) -> Bool {
   proved require is_valid(places, choices)
+  claim every way: Choices {
+    if leads_to(places, choices, way) { result }
+  }
 
-  can_fill(places[choices.size..].map(place => {
+  candidates = places[choices.size..].map(place => {
     open_options(places, choices, place).map(option => place.options[option])
-  }))
+  })
+
+  prove every way: Choices {
+    if leads_to(places, choices, way) {
+      any picks: List<ParticleId> { is_filling(candidates, picks) }
+    }
+  } by {
+    spec picks = range_list(choices.size, places.size).map(at => places[at].options[way[at]])
+    prove every i in 0..picks.size { candidates[i].has(picks[i]) } by {
+      later_choice_is_open(places, choices, way, choices.size + i)
+    }
+
+    prove is_filling(candidates, picks)
+  }
+
+  can_fill(candidates)
 }
 
 // Whether these picks give each place a daughter of its own, from those that suit it.
