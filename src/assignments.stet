@@ -42,6 +42,25 @@ pub spec fn is_rising_way(places: [Place], way: [Size]) -> Bool {
   }
 }
 
+// What a way chooses, without saying which place of each kind it's for.
+pub spec fn kinds_and_options(places: [Place], way: [Size]) -> [(Size, Size)] {
+  range_list(0, min(places.size, way.size)).map(at => (places[at].kind, way[at]))
+}
+
+// Listing just the rising ways loses nothing, since any other is one of them with places of one
+// kind swapped.
+pub proof fn every_way_can_rise(places: [Place], way: Choices) {
+  require kinds_agree(places), way.size == places.size, is_valid(places, way)
+  claim any rising: Choices { is_rising_form(places, rising, way) }
+
+  sort_from(places, way, way, 0)
+}
+
+pub spec fn is_rising_form(places: [Place], rising: [Size], way: [Size]) -> Bool {
+  is_rising_way(places, rising)
+    and is_permutation(kinds_and_options(places, rising), kinds_and_options(places, way))
+}
+
 // Returns every way to give each place a daughter of its own. Of the ways that only differ by
 // swapping places of one kind, it returns the one whose choices rise.
 pub fn list_all(places: [Place]) -> List<Choices> {

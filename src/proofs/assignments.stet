@@ -37,3 +37,57 @@ proof fn leaves_room(places: [Place], way: [Size], kind: Size, at: Int, later: I
     }
   }
 }
+
+// Whether each choice before `end` is below all the later ones of its kind.
+spec fn rises_before(places: [Place], way: [Size], end: Int) -> Bool {
+  way.size == places.size and is_valid(places, way) and every i in 0..way.size {
+    every j in 0..i {
+      if j < end and places[j].kind == places[i].kind { way[j] < way[i] }
+    }
+  }
+}
+
+spec fn swapped_choices(way: [Size], a: Int, b: Int) -> [Size] {
+  if 0 <= a < b < way.size { way.with_item_at(a, way[b]).with_item_at(b, way[a]) } else { way }
+}
+
+proof fn swap_keeps_way(places: [Place], way: [Size], at: Int, later: Int) {
+  require kinds_agree(places), rises_before(places, way, at)
+  require 0 <= at < later < places.size, places[at].kind == places[later].kind
+
+  spec next = swapped_choices(way, at, later)
+  claim rises_before(places, next, at)
+  claim is_permutation(kinds_and_options(places, next), kinds_and_options(places, way))
+
+  prove places[at].options == places[later].options
+  prove is_valid(places, next)
+  spec before = kinds_and_options(places, way)
+  prove kinds_and_options(places, next)
+    == before.with_item_at(at, before[later]).with_item_at(later, before[at])
+}
+
+// A selection sort: swap lower choices into the place `at`, and move on when there are none.
+proof fn sort_from(places: [Place], original: [Size], way: Choices, at: Int) {
+  require kinds_agree(places), 0 <= at <= places.size, rises_before(places, way, at)
+  require is_permutation(kinds_and_options(places, way), kinds_and_options(places, original))
+  decreases (places.size - at, way.get(at) else 0)
+  claim any rising: Choices { is_rising_form(places, rising, original) }
+
+  if at == places.size {
+    prove is_rising_form(places, way, original)
+  } else if range_list(at + 1, places.size)
+        .first_where(i => places[i].kind == places[at].kind and way[i] < way[at])
+      is some(later) {
+    swap_keeps_way(places, way, at, later)
+    sort_from(places, original, swapped_choices(way, at, later), at)
+  } else {
+    prove every i in at + 1..places.size {
+      if places[i].kind == places[at].kind { way[at] < way[i] }
+    } by {
+      prove range_list(at + 1, places.size)[i - at - 1] == i
+      prove places[i].options == places[at].options
+    }
+
+    sort_from(places, original, way, at + 1)
+  }
+}
