@@ -3,7 +3,7 @@ import ./assignments { Place }
 import ./events { Event, ParticleId }
 import ./patterns { Pattern }
 
-part proofs/placements
+part proofs/placements, proofs/completeness
 
 // The particles that fill a pattern's places. It has the pattern's shape and order.
 pub data Placement { particle: ParticleId, daughters: List<Placement> = [] }
@@ -36,6 +36,13 @@ pub spec fn is_same_match(a: Placement, b: Placement) -> Bool {
   every id: ParticleId { places_filled_by(id, a) == places_filled_by(id, b) }
 }
 
+// Whether one of these placements is the same physical match as `real`.
+pub spec fn includes(found: [Placement], real: Placement) -> Bool {
+  any placement in found {
+    placement.particle == real.particle and is_same_match(placement, real)
+  }
+}
+
 pub spec fn is_identity_of(ids: [ParticleId], placement: Placement) -> Bool {
   (every i in 1..ids.size { ids[i - 1] <= ids[i] })
     and every id: ParticleId { ids.count_of(id) == places_filled_by(id, placement) }
@@ -66,18 +73,26 @@ pub spec fn fits(event: Event, pattern: Pattern, placement: Placement) -> Bool {
 pub fn find_at(event: Event, parent: ParticleId, pattern: Pattern) -> List<Placement> {
   require parent < event.particles.size
   claim every found in result { found.particle == parent and fits(event, pattern, found) }
+  claim every real: Placement {
+    if real.particle == parent and fits(event, pattern, real) { includes(result, real) }
+  }
 
   // One daughter can have a great many placements, so don't list them if another has none.
   if not can_place(event, parent, pattern) { return [] }
 
+  daughters = event.particles[parent].daughters
   var options = List<List<Placement>>()
   for at, wanted in pattern.daughters {
     invariant options.size == at
     invariant every i in 0..at { are_options(event, parent, pattern.daughters[i], options[i]) }
+    invariant every i in 0..at {
+      has_every_fit(event, daughters, pattern.daughters[i], options[i])
+    }
 
     var found = List<Placement>()
-    for daughter in event.particles[parent].daughters {
+    for searched, daughter in daughters {
       invariant are_options(event, parent, wanted, found)
+      invariant has_every_fit(event, daughters[..searched], wanted, found)
 
       found.append(find_at(event, daughter, wanted))
     }
@@ -85,9 +100,22 @@ pub fn find_at(event: Event, parent: ParticleId, pattern: Pattern) -> List<Place
     options.push(found)
   }
 
+  proof options_have_tops_first(event, parent, pattern, options)
+  prove every real: Placement {
+    if real.particle == parent and fits(event, pattern, real) { is_made_of(parent, options, real) }
+  }
+
   // Places that aren't interchangeable can still trade some particles, as `[a -> b]` and
   // `[a -> b ...]` can, so the same set may have been reached twice.
-  var placements = combine(parent, options)
+  without_repeats(combine(parent, options))
+}
+
+fn without_repeats(take placements: List<Placement>) -> List<Placement> {
+  claim every kept in result { (old placements).has(kept) }
+  claim every placement in old placements {
+    any kept in result { is_same_match(kept, placement) }
+  }
+
   placements.sort_by(placement => placement.identity())
   placements.dedup_by(placement => placement.identity())
   placements
@@ -110,16 +138,54 @@ fn can_place(event: Event, parent: ParticleId, pattern: Pattern) -> Bool {
     pattern.accepts(event.particles[parent].name, event.particles[parent].daughters.size)
   }
 
-  particle = event.particles[parent]
-  if not pattern.accepts(particle.name, particle.daughters.size) { return false }
+  claim every real: Placement {
+    if real.particle == parent and fits(event, pattern, real) { result }
+  }
 
-  pattern.daughters.is_empty() or assignments.can_fill(pattern.daughters.map(wanted => {
-    particle.daughters.filter(daughter => can_place(event, daughter, wanted))
-  }))
+  particle = event.particles[parent]
+  prove every real: Placement {
+    if real.particle == parent and fits(event, pattern, real) {
+      pattern.daughters.size <= particle.daughters.size
+    }
+  } by {
+    pigeonhole(real.daughters, daughter => daughter.particle, particle.daughters)
+  }
+
+  if not pattern.accepts(particle.name, particle.daughters.size) { return false }
+  if pattern.daughters.is_empty() { return true }
+
+  var candidates = List<List<ParticleId>>()
+  for at, wanted in pattern.daughters {
+    invariant candidates.size == at
+    invariant every i in 0..at {
+      has_every_top(event, particle.daughters, pattern.daughters[i], candidates[i])
+    }
+
+    var suitable = List<ParticleId>()
+    for searched, daughter in particle.daughters {
+      invariant has_every_top(event, particle.daughters[..searched], wanted, suitable)
+
+      if can_place(event, daughter, wanted) { suitable.push(daughter) }
+    }
+
+    candidates.push(suitable)
+  }
+
+  prove every real: Placement {
+    if real.particle == parent and fits(event, pattern, real) {
+      any picks: List<ParticleId> { assignments.is_filling(candidates, picks) }
+    }
+  } by {
+    prove every i, daughter in real.daughters { candidates[i].has(daughter.particle) }
+    prove assignments.is_filling(candidates, real.daughters.map(daughter => daughter.particle))
+  }
+
+  assignments.can_fill(candidates)
 }
 
 // Returns the ways to choose one of the options for each of the parent's places.
 fn combine(parent: ParticleId, options: [List<Placement>]) -> List<Placement> {
+  proved require have_tops_first(options)
   claim every found in result {
     found.particle == parent
       and found.daughters.size == options.size
@@ -127,21 +193,42 @@ fn combine(parent: ParticleId, options: [List<Placement>]) -> List<Placement> {
       and every i, daughter in found.daughters { options[i].has(daughter) }
   }
 
-  assignments.list_all(to_places(options)).map(choices => Placement {
+  claim every real: Placement {
+    if is_made_of(parent, options, real) { includes(result, real) }
+  }
+
+  places = to_places(options)
+  ways = assignments.list_all(places)
+  combined = ways.map(choices => Placement {
     particle: parent,
     daughters: List.filled_by(options.size, place => options[place][choices[place]]),
   })
+
+  prove every real: Placement {
+    if is_made_of(parent, options, real) { includes(combined, real) }
+  } by {
+    some_way_matches(parent, options, places, ways, combined, real)
+  }
+
+  combined
 }
 
 // Places are of one kind if the same particles can fill them. Comparing those, and not the
 // patterns, also catches identical daughters that are written in different ways.
 fn to_places(options: [List<Placement>]) -> List<Place> {
   claim result.size == options.size
-  claim every i, place in result { place.options == options[i].map(option => option.particle) }
+  claim every i, place in result { is_place_for(options, i, place) }
 
   var kinds = Map<List<List<ParticleId>>, Size>(), places = List<Place>()
   for index, placements in options {
-    kind = kinds.get_or_insert(placements.map(placement => placement.identity()), index)
+    invariant places.size == index and every i, place in places { is_place_for(options, i, place) }
+    invariant every key, first in kinds { first < index and are_identities_of(key, options[first]) }
+
+    identities = placements.map(placement => placement.identity())
+    prove are_identities_of(identities, placements)
+    kind = kinds.get_or_insert(identities, index)
+    prove kind <= index and are_identities_of(identities, options[kind])
+    prove are_alike(options[kind], placements)
     places.push(Place { options: placements.map(placement => placement.particle), kind })
   }
 
