@@ -38,6 +38,18 @@ pub spec fn is_real(search: Search, event: Event, found: Match) -> Bool {
   search.conjugate is some(mirror) and placements.fits(event, mirror, found.placement)
 }
 
+// Whether one of the matches holds the same particles as this placement.
+pub spec fn reports(matches: [Match], placement: Placement) -> Bool {
+  any found in matches { placements.is_same_match(found.placement, placement) }
+}
+
+// Whether these particles fit the pattern as it's written, in whichever places.
+pub spec fn fits_as_written(search: Search, event: Event, placement: Placement) -> Bool {
+  any direct: Placement {
+    placements.fits(event, search.pattern, direct) and placements.is_same_match(placement, direct)
+  }
+}
+
 // Returns each physical match once, in order of the particles at their tops.
 pub fn Search.find(self, event: Event) -> List<Match> {
   claim every found in result { is_real(self, event, found) }
@@ -47,18 +59,41 @@ pub fn Search.find(self, event: Event) -> List<Match> {
     }
   }
 
+  // Every real match is found.
+  claim every real: Match {
+    if is_real(self, event, real) { reports(result, real.placement) }
+  }
+
+  // Particles are marked as a conjugate just when they don't fit the pattern as it's written.
+  claim every found in result {
+    found.is_conjugate == not fits_as_written(self, event, found.placement)
+  }
+
   var matches = MatchSet { by_identity: Map() }
   for parent in 0..event.particles.size {
-    invariant matches.are_real(self, event)
-
-    for placement in placements.find_at(event, parent, @pattern) {
-      matches.add(Match { placement, is_conjugate: false })
+    invariant matches.are_right(self, event)
+    invariant every real: Match {
+      if is_real(self, event, real) and real.placement.particle < parent {
+        matches.has(real.placement)
+      }
     }
 
+    matches.add_all(placements.find_at(event, parent, @pattern), is_conjugate: false)
     conjugate = @conjugate else continue
-    for placement in placements.find_at(event, parent, conjugate) {
-      matches.add(Match { placement, is_conjugate: true })
+    spec direct = matches
+    mirrored = placements.find_at(event, parent, conjugate)
+    prove every placement in mirrored {
+      every real: Placement {
+        if placements.fits(event, @pattern, real) and placements.is_same_match(placement, real) {
+          direct.has(placement)
+        }
+      }
+    } by {
+      placements.same_match_has_same_top(event, conjugate, placement, @pattern, real)
+      prove direct.has(real)
     }
+
+    matches.add_all(mirrored, is_conjugate: true)
   }
 
   matches.list()
@@ -88,12 +123,68 @@ pub proof fn no_particle_fills_two_places(
 type MatchSet { by_identity: Map<List<ParticleId>, Match> }
   claim every ids, found in @by_identity { placements.is_identity_of(ids, found.placement) }
 
-spec fn MatchSet.are_real(self, search: Search, event: Event) -> Bool {
-  every found in @by_identity.values() { is_real(search, event, found) }
+spec fn MatchSet.has(self, placement: Placement) -> Bool {
+  reports(@by_identity.values(), placement)
+}
+
+spec fn MatchSet.are_right(self, search: Search, event: Event) -> Bool {
+  every found in @by_identity.values() {
+    is_real(search, event, found)
+      and not (found.is_conjugate and fits_as_written(search, event, found.placement))
+  }
+}
+
+fn MatchSet.add_all(edit self, take found: List<Placement>, is_conjugate: Bool) {
+  claim every placement in old found { @has(placement) }
+  claim every placement: Placement {
+    if (old self).has(placement) { @has(placement) }
+  }
+
+  claim every kept in @by_identity.values() {
+    is_old_or_new(old self, old found, is_conjugate, kept)
+  }
+
+  for at, placement in take found {
+    invariant every done in (old found)[..at] { @has(done) }
+    invariant every other: Placement {
+      if (old self).has(other) { @has(other) }
+    }
+
+    invariant every kept in @by_identity.values() {
+      is_old_or_new(old self, old found, is_conjugate, kept)
+    }
+
+    @add(Match { placement, is_conjugate })
+  }
+}
+
+spec fn is_old_or_new(
+  before: MatchSet,
+  added: [Placement],
+  is_conjugate: Bool,
+  kept: Match,
+) -> Bool {
+  before.by_identity.values().has(kept)
+    or (kept.is_conjugate == is_conjugate
+      and added.has(kept.placement)
+      and not before.has(kept.placement))
 }
 
 fn MatchSet.add(edit self, take found: Match) {
+  claim @by_identity.values()
+    == if (old self).has((old found).placement) {
+      (old @by_identity).values()
+    } else {
+      (old @by_identity).values() + [old found]
+    }
+
   identity = found.placement.identity()
+  prove every ids, kept in @by_identity {
+    placements.is_same_match(kept.placement, found.placement) == (ids == identity)
+  } by {
+    placements.same_match_has_same_identity(kept.placement, ids, found.placement, identity)
+  }
+
   if not @by_identity.has(identity) { @by_identity[identity] = found }
 }
 

@@ -55,6 +55,20 @@ proof fn fit_has_top_first(event: Event, pattern: Pattern, placement: Placement)
   }
 }
 
+pub proof fn same_match_has_same_top(
+  event: Event,
+  a_pattern: Pattern,
+  a: Placement,
+  b_pattern: Pattern,
+  b: Placement,
+) {
+  require fits(event, a_pattern, a), fits(event, b_pattern, b), is_same_match(a, b)
+  claim a.particle == b.particle
+
+  fit_has_top_first(event, a_pattern, a)
+  fit_has_top_first(event, b_pattern, b)
+}
+
 proof fn options_have_tops_first(
   event: Event,
   parent: ParticleId,
