@@ -82,8 +82,7 @@ fn run(options: Options, print: fn([u8]) fails io.Error) {
     event = read_event(line, options.events.text(), line_number) else return
     event_count += 1
     for index, edit query in queries {
-      matches = query.search.find(event)
-      query.counts.add_event(matches)
+      matches = query.counts.find_and_add(query.search, event)
       if options.counts { continue }
 
       for found in matches {
