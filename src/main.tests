@@ -1,5 +1,7 @@
 // These tests run the real main on a simulated machine.
+import random
 import server/scenarios { CommandResult, run_command, write_file }
+import ./model
 
 const example_events: [u8] = embed "../examples/events.txt"
 const example_table: [u8] = embed "../examples/antiparticles.txt"
@@ -96,5 +98,47 @@ test "a missing file or argument exits with 2" with scenarios {
     expect run_command("x Z") == refusal("\"x\": no such file or folder", 2)
     expect run_command("events -c x Z") == refusal("\"x\": no such file or folder", 2)
     expect run_command("events").exit_code == 2
+  })
+}
+
+// Writes each event on a line of its own, among comments and blank lines, with mixed line ends.
+fn random_layout(events: [Text], edit rng: random.Rng) -> Text {
+  fillers = ["", "", "\n", " \t\r\n", "# n -> a+ a-\n"]
+  ends = ["\n", "\r\n", " # n -> n\n"]
+  var text = if rng.chance(0.2) { "\u{feff}" } else { "" }
+  for index, event in events {
+    text.add("{fillers[rng.below(fillers.size)]}{event}")
+    if index < events.size - 1 or rng.chance(0.5) { text.add(ends[rng.below(ends.size)]) }
+  }
+
+  text
+}
+
+test "the counts of a whole file agree with the model" (seed: u64, wants_conjugate: Bool)
+    with scenarios {
+  var rng = random.new(seed)
+  trees = List.filled_by(6, _ => model.random_event(edit rng))
+  wanted = trees[..3].map(tree => model.random_pattern(tree, edit rng))
+  input = random_layout(trees.map(tree => model.written(tree)), edit rng)
+  options = if wants_conjugate { "-c table" } else { "" }
+  patterns = wanted.map(pattern => "'{model.written(pattern)}'").join(" ")
+
+  var expected: List<Text> = ["events read: 6", "matches conjugates decays events pattern"]
+  for index, pattern in wanted {
+    Counts { matches, conjugates, decays, events } =
+      model.expected_counts(pattern, trees, wants_conjugate)
+    expected.push("{matches} {conjugates} {decays} {events} {index + 1}: {model.written(pattern)}")
+  }
+
+  match_count =
+    wanted.sum(pattern => model.expected_counts(pattern, trees, wants_conjugate).matches)
+  with_tool(() => {
+    write_file("table", model.table_text)
+    full = run_command("{options} - {patterns}", input: input)
+    brief = run_command("--counts {options} - {patterns}", input: input)
+    expect full.exit_code == 0 and brief.exit_code == 0
+    expect brief.stdout.lines().map(line => line.words().list().join(" ")) == expected
+    expect full.stdout.ends_with(brief.stdout)
+    expect full.stdout.lines().size == match_count + expected.size
   })
 }

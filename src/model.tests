@@ -1,13 +1,15 @@
-// Compares the search with a model that tries every particle in every place. The model has its own
-// trees and its own conjugation, and only meets the real code through the notation.
+// Compares the search and its counts with a model that tries every particle in every place. The
+// model has its own trees and its own conjugation, and only meets the real code through the
+// notation.
 import random
+import ./counts { Counts }
 import ./notation
 import ./searches { Search }
 
-table Species | text: Str {
-  plus        | "a+"
-  minus       | "a-"
-  neutral     | "n"
+pub table Species | text: Str {
+  plus            | "a+"
+  minus           | "a-"
+  neutral         | "n"
 }
 
 table opposite(species: Species) -> Species {
@@ -17,7 +19,7 @@ table opposite(species: Species) -> Species {
 }
 
 // An event or a pattern is a list of these, in the order that they're written.
-data Node { species: Species, parent: Int?, allows_extras: Bool = false }
+pub data Node { species: Species, parent: Int?, allows_extras: Bool = false }
 
 fn daughter_count(tree: [Node], at: Int) -> Int { tree.count(node => node.parent == at) }
 
@@ -44,7 +46,7 @@ fn every_filling(pattern: [Node], event: [Node], filled: List<Int> = []) -> List
   fillings
 }
 
-fn written(tree: [Node], at: Int = 0) -> Text {
+pub fn written(tree: [Node], at: Int = 0) -> Text {
   if daughter_count(tree, at) == 0 { return tree[at].species.text }
 
   var text = "{tree[at].species.text} ->"
@@ -56,22 +58,64 @@ fn written(tree: [Node], at: Int = 0) -> Text {
   if at == 0 { text } else { "[{text}]" }
 }
 
+// Every way in which one event fills a pattern, and its conjugate if that's wanted.
+data Fillings { direct: List<List<Int>>, mirrored: List<List<Int>> }
+
+fn Fillings.of(pattern: [Node], event: [Node], wants_conjugate: Bool) -> Fillings {
+  mirror = pattern.map(node => Node { ..node, species: opposite(node.species) })
+  Fillings {
+    direct: every_filling(pattern, event),
+    mirrored: if wants_conjugate { every_filling(mirror, event) } else { [] },
+  }
+}
+
+fn particle_sets(fillings: [List<Int>]) -> List<List<Int>> {
+  Set.of(fillings.map(filling => filling.sorted())).keys().sorted()
+}
+
+fn Fillings.counts(self, event: [Node]) -> Counts {
+  all = @direct + @mirrored
+  matches = particle_sets(all).size
+  tops = List.filled_by(event.size, id => all.any(filling => filling[0] == id))
+  Counts {
+    matches,
+    conjugates: matches - particle_sets(@direct).size,
+    decays: tops.count(is_top => is_top),
+    events: if all.is_empty() { 0 } else { 1 },
+  }
+}
+
+pub fn expected_counts(pattern: [Node], events: [List<Node>], wants_conjugate: Bool) -> Counts {
+  by_event = events.map(event => Fillings.of(pattern, event, wants_conjugate).counts(event))
+  Counts {
+    matches: by_event.sum(counted => counted.matches),
+    conjugates: by_event.sum(counted => counted.conjugates),
+    decays: by_event.sum(counted => counted.decays),
+    events: by_event.sum(counted => counted.events),
+  }
+}
+
+pub const table_text = "a+ a-\nn n"
+
 // Returns how many matches there are.
 fn check_search(pattern: [Node], event: [Node], wants_conjugate: Bool) -> ignorable Size {
-  mirror = pattern.map(node => Node { ..node, species: opposite(node.species) })
-  direct = every_filling(pattern, event)
-  mirrored = if wants_conjugate { every_filling(mirror, event) } else { [] }
-  expected = Set.of((direct + mirrored).map(filling => filling.sorted())).keys().sorted()
+  fillings = Fillings.of(pattern, event, wants_conjugate)
+  Fillings { direct, mirrored } = fillings
+  expected = particle_sets(direct + mirrored)
 
   parsed = notation.parse_pattern(written(pattern))
   search = if wants_conjugate {
-    Search.with_conjugate(parsed, notation.parse_table("a+ a-\nn n"))
+    Search.with_conjugate(parsed, notation.parse_table(table_text))
   } else {
     Search.new(parsed)
   }
 
-  var actual = List<List<Int>>()
-  for found in search.find(notation.parse_event(written(event))) {
+  var counted = Counts {}, actual = List<List<Int>>()
+  matches = counted.find_and_add(search, notation.parse_event(written(event)))
+  expect counted == fillings.counts(event)
+  expect matches.map(found => found.placement.particle).is_sorted()
+
+  for found in matches {
     particles = found.placement.particles().map(id => Int(id))
     expect if found.is_conjugate { mirrored.has(particles) } else { direct.has(particles) }
     expect found.is_conjugate == direct.all(filling => filling.sorted() != particles.sorted())
@@ -126,7 +170,7 @@ test "every small pattern agrees with the model on every small event" {
   }
 }
 
-fn random_event(edit rng: random.Rng) -> List<Node> {
+pub fn random_event(edit rng: random.Rng) -> List<Node> {
   // Few species and short chains make for many daughters that are alike.
   first_species = rng.below(3)
   var event: List<Node> = [Node { species: Species.all[rng.between(1, 2)], parent: none }]
@@ -153,13 +197,18 @@ fn add_part(edit pattern: List<Node>, parent: Int?, event: [Node], at: Int, edit
   }
 }
 
+pub fn random_pattern(event: [Node], edit rng: random.Rng) -> List<Node> {
+  var pattern = List<Node>()
+  add_part(edit pattern, none, event, 0, edit rng)
+  pattern
+}
+
 test "larger patterns, with their daughters shuffled, agree with the model" {
   set_time_limit(120s)
   var rng = random.new(1), counts = List<Size>()
   for _ in 0..3000 {
     event = random_event(edit rng)
-    var pattern = List<Node>()
-    add_part(edit pattern, none, event, 0, edit rng)
+    pattern = random_pattern(event, edit rng)
     counts.push(check_search(pattern, event, rng.chance(0.5)))
   }
 
