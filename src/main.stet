@@ -24,6 +24,11 @@ Options is cli.Cli {
   events as "EVENTS", patterns as "PATTERN", conjugate as "-c --conjugate TABLE"
 }
 
+// Counts are only made once the whole file has been read, with no line and no pattern refused.
+claim before summary(_, _) {
+  io.Reader.each_line returned _ and read_event never failed and read_queries returned _
+}
+
 // A mistake in a pattern, the table or an event.
 type BadInput { message: Text }
 
@@ -57,6 +62,13 @@ fn read_queries(options: Options) -> List<Query> {
 
 // Returns none for a blank line or a comment.
 fn read_event(line: [u8], file_name: Str, line_number: Int) -> Event? {
+  claim if succeeds {
+    line.utf8() is some(text) and match result {
+      none => notation.is_blank(text)
+      some(event) => notation.parse_event(text) == event
+    }
+  }
+
   text = line.utf8() else fail BadInput { message: "{file_name}:{line_number}: this isn't UTF-8" }
   if notation.is_blank(text) { return none }
   notation.parse_event(text) catch e {
@@ -76,6 +88,8 @@ fn summary(event_count: Int, queries: [Query]) -> Text {
 }
 
 fn run(options: Options, print: fn([u8]) fails io.Error) {
+  claim if succeeds { summary called }
+
   var queries = read_queries(options), line_number = 0, event_count = 0
   io.reader_or_stdin(options.events.path()).each_line(line => {
     line_number += 1

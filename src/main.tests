@@ -80,6 +80,27 @@ test "a file whose lines end with bare carriage returns is refused" with scenari
   })
 }
 
+test "a read that fails part of the way through a file gives no counts" with scenarios {
+  set_time_limit(120s)
+  with_tool(() => {
+    write_file("events", "Z # {"padding ".repeat(5000)}\n".repeat(8))
+    whole = run_command("events Z")
+    expect whole.exit_code == 0 and whole.stdout.contains("events read: 8\n")
+
+    var cut_short = 0
+    for call in 0..16 {
+      scenarios.main_host().edit_disk((edit disk) => disk.failing_calls = [call])
+      outcome = run_command("events Z")
+      if outcome == whole { continue }
+
+      expect outcome.exit_code == 2 and not outcome.stdout.contains("events read")
+      if not outcome.stdout.is_empty() { cut_short += 1 }
+    }
+
+    expect cut_short > 0
+  })
+}
+
 test "a bad pattern or table is refused before any event is read" with scenarios {
   with_tool(() => {
     expect run_command("events pi+ 'Z ->'")
