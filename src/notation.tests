@@ -158,3 +158,134 @@ test "a placement is written with its ids, and without the particles that it lea
   placement = Placement { particle: 0, daughters: [d0, Placement { particle: 1 }] }
   expect format_placement(event, placement) == "D*+#0 -> [D0#2 -> K-#4] pi+#1"
 }
+
+// The rest compares the readers with a model that splits a line into words, and checks their shape
+// by rewriting. Whatever is accepted has to be written back with every word in its place.
+
+const marks: List<Text> = ["->", "...", "[", "]"]
+
+fn words_of(text: Str) -> List<Text> {
+  var spaced: Text = text
+  for mark in marks { spaced = spaced.replace(mark, " {mark} ") }
+  spaced.words().map(word => "{word}")
+}
+
+// Returns the words before a line's comment, or none if it can't be split for certain.
+fn model_words(line: Str) -> List<Text>? {
+  if line.trim_end().has('\r') { return none }
+  (code, comment) = line.cut('#')
+  words = words_of(code)
+  ends_in_name = words.last() is some(last) and code.ends_with(last) and not marks.has(last)
+  if comment is not none and ends_in_name { none } else { words }
+}
+
+fn is_well_formed(words: [Text], allows_extras: Bool) -> Bool {
+  var shape = words
+    .map(word => match word {
+      "->" => ">"
+      "..." => if allows_extras { "." } else { "?" }
+      "[" => "["
+      "]" => "]"
+      else => "n"
+    })
+    .join("")
+  if shape == "n" { return true }
+
+  // A run of daughters shrinks to one, and so does a whole decay in brackets.
+  shape = "[{shape}]".replace("[n>", "(")
+  if not shape.starts_with("(") { return false }
+  shape = shape[1..shape.size - 1]
+  for _ in words {
+    shape = shape.replace("nn", "n").replace("(n]", "n").replace("(n.]", "n")
+  }
+
+  shape == "n" or shape == "n."
+}
+
+fn as_pattern(event: Event, id: ParticleId = events.root) -> Pattern {
+  particle = event.particles[id]
+  Pattern {
+    name: particle.name,
+    daughters: particle.daughters.map(each => as_pattern(event, each)),
+  }
+}
+
+fn event_words(line: Str) -> List<Text>? {
+  event = parse_event(line) catch _ { return none }
+  words_of(format_pattern(as_pattern(event)))
+}
+
+fn pattern_words(line: Str) -> List<Text>? {
+  pattern = parse_pattern(line) catch _ { return none }
+  words_of(format_pattern(pattern))
+}
+
+fn check_line(line: Str) {
+  words = model_words(line)
+  (is_empty, is_event, is_pattern) = match words {
+    some(all) => (all.is_empty(), is_well_formed(all, false), is_well_formed(all, true))
+    none => (false, false, false)
+  }
+
+  expect (line, is_blank(line)) == (line, is_empty)
+  expect (line, event_words(line)) == (line, if is_event { words } else { none })
+  expect (line, pattern_words(line)) == (line, if is_pattern { words } else { none })
+}
+
+const pieces: List<Text> = ["a", "-", " ", "->", "[b->", "[", "]", "...", "#", "\r"]
+
+fn check_every_ending(start: Str, max_pieces: Size) {
+  check_line(start)
+  if max_pieces == 0 { return }
+  for piece in pieces { check_every_ending("{start}{piece}", max_pieces - 1) }
+}
+
+test "every short line is understood in full, or refused" {
+  set_time_limit(120s)
+  check_every_ending(each("", "A->", "A -> [b -> c"), 5)
+}
+
+test "a line with any part cut out or replaced is understood in full, or refused" {
+  set_time_limit(120s)
+  line = each(
+    "B0 -> [D*- -> [anti-D0 -> K+ pi-] pi-] [a1+->pi+ pi0]g # run 7",
+    "B0 -> [D*- -> [anti-D0 -> K+ ...] pi-...] pi+ ... # any",
+  )
+  for end in 0..=line.size {
+    for start in 0..=end {
+      for piece in pieces + [""] { check_line("{line[..start]}{piece}{line[end..]}") }
+    }
+  }
+}
+
+fn model_table(text: Str) -> Map<Text, Text>? {
+  var pairs = List<(Text, Text)>()
+  for line in text.split('\n') {
+    words = try model_words(line)
+    if words.is_empty() { continue }
+    [first, second] = words else return none
+    if marks.has(first) or marks.has(second) { return none }
+    pairs.append([(first, second), (second, first)])
+  }
+
+  if pairs.any(a => pairs.any(b => a.0 == b.0 and a.1 != b.1)) { return none }
+  Map.of_pairs(pairs)
+}
+
+fn table_pairs(text: Str) -> Map<Text, Text>? {
+  table = parse_table(text) catch _ { return none }
+  table.partners
+}
+
+fn check_every_table(start: Str, max_pieces: Size) {
+  expect (start, table_pairs(start)) == (start, model_table(start))
+  if max_pieces == 0 { return }
+  for piece in ["a", "b", " ", "->", "#", "\r", "\n"] {
+    check_every_table("{start}{piece}", max_pieces - 1)
+  }
+}
+
+test "every short table is understood in full, or refused" {
+  set_time_limit(120s)
+  check_every_table(each("", "a b", "a a\nb"), 5)
+}
