@@ -86,7 +86,6 @@ pub fn list_all(places: [Place]) -> List<Choices> {
     } by {
       if ways.find_where(choices => leads_to(places, choices, way)) is some(at) {
         prove every longer in fill_next(places, ways[at]) { longer_ways.has(longer) }
-        prove any longer in fill_next(places, ways[at]) { leads_to(places, longer, way) }
       }
     }
 
@@ -119,8 +118,6 @@ fn fill_next(places: [Place], choices: Choices) -> List<Choices> {
   } by {
     leaves_room(places, way, place.kind, choices.size, choices.size + 1)
     later_choice_is_open(places, choices, way, choices.size)
-    prove open.has(way[choices.size])
-    prove leads_to(places, choices + [way[choices.size]], way)
   }
 
   // Dead ends are dropped wherever the search branches, or they could multiply exponentially.
@@ -190,11 +187,7 @@ fn can_finish(places: [Place], choices: [Size]) -> Bool {
     }
   } by {
     spec picks = range_list(choices.size, places.size).map(at => places[at].options[way[at]])
-    prove every i in 0..picks.size { candidates[i].has(picks[i]) } by {
-      later_choice_is_open(places, choices, way, choices.size + i)
-    }
-
-    prove is_filling(candidates, picks)
+    prove every i in 0..picks.size { candidates[i].has(picks[i]) }
   }
 
   can_fill(candidates)

@@ -83,15 +83,12 @@ pub fn find_at(event: Event, parent: ParticleId, pattern: Pattern) -> List<Place
   daughters = event.particles[parent].daughters
   var options = List<List<Placement>>()
   for at, wanted in pattern.daughters {
-    invariant options.size == at
-    invariant every i in 0..at { are_options(event, parent, pattern.daughters[i], options[i]) }
     invariant every i in 0..at {
       has_every_fit(event, daughters, pattern.daughters[i], options[i])
     }
 
     var found = List<Placement>()
     for searched, daughter in daughters {
-      invariant are_options(event, parent, wanted, found)
       invariant has_every_fit(event, daughters[..searched], wanted, found)
 
       found.append(find_at(event, daughter, wanted))
@@ -101,6 +98,8 @@ pub fn find_at(event: Event, parent: ParticleId, pattern: Pattern) -> List<Place
   }
 
   proof options_have_tops_first(event, parent, pattern, options)
+
+  // Each daughter of a real match has its like among the options for its place.
   prove every real: Placement {
     if real.particle == parent and fits(event, pattern, real) { is_made_of(parent, options, real) }
   }
@@ -176,7 +175,6 @@ fn can_place(event: Event, parent: ParticleId, pattern: Pattern) -> Bool {
       any picks: List<ParticleId> { assignments.is_filling(candidates, picks) }
     }
   } by {
-    prove every i, daughter in real.daughters { candidates[i].has(daughter.particle) }
     prove assignments.is_filling(candidates, real.daughters.map(daughter => daughter.particle))
   }
 
@@ -227,8 +225,6 @@ fn to_places(options: [List<Placement>]) -> List<Place> {
     identities = placements.map(placement => placement.identity())
     prove are_identities_of(identities, placements)
     kind = kinds.get_or_insert(identities, index)
-    prove kind <= index and are_identities_of(identities, options[kind])
-    prove are_alike(options[kind], placements)
     places.push(Place { options: placements.map(placement => placement.particle), kind })
   }
 

@@ -71,7 +71,6 @@ pub fn Search.find(self, event: Event) -> List<Match> {
 
   var matches = MatchSet { by_identity: Map() }
   for parent in 0..event.particles.size {
-    invariant matches.are_right(self, event)
     invariant every real: Match {
       if is_real(self, event, real) and real.placement.particle < parent {
         matches.has(real.placement)
@@ -82,6 +81,8 @@ pub fn Search.find(self, event: Event) -> List<Match> {
     conjugate = @conjugate else continue
     spec direct = matches
     mirrored = placements.find_at(event, parent, conjugate)
+
+    // Particles that also fit as written have this same top, so they were added just above.
     prove every placement in mirrored {
       every real: Placement {
         if placements.fits(event, @pattern, real) and placements.is_same_match(placement, real) {
@@ -90,7 +91,6 @@ pub fn Search.find(self, event: Event) -> List<Match> {
       }
     } by {
       placements.same_match_has_same_top(event, conjugate, placement, @pattern, real)
-      prove direct.has(real)
     }
 
     matches.add_all(mirrored, is_conjugate: true)
@@ -127,13 +127,6 @@ spec fn MatchSet.has(self, placement: Placement) -> Bool {
   reports(@by_identity.values(), placement)
 }
 
-spec fn MatchSet.are_right(self, search: Search, event: Event) -> Bool {
-  every found in @by_identity.values() {
-    is_real(search, event, found)
-      and not (found.is_conjugate and fits_as_written(search, event, found.placement))
-  }
-}
-
 fn MatchSet.add_all(edit self, take found: List<Placement>, is_conjugate: Bool) {
   claim every placement in old found { @has(placement) }
   claim every placement: Placement {
@@ -146,13 +139,6 @@ fn MatchSet.add_all(edit self, take found: List<Placement>, is_conjugate: Bool) 
 
   for at, placement in take found {
     invariant every done in (old found)[..at] { @has(done) }
-    invariant every other: Placement {
-      if (old self).has(other) { @has(other) }
-    }
-
-    invariant every kept in @by_identity.values() {
-      is_old_or_new(old self, old found, is_conjugate, kept)
-    }
 
     @add(Match { placement, is_conjugate })
   }

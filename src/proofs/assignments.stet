@@ -28,9 +28,7 @@ proof fn leaves_room(places: [Place], way: [Size], kind: Size, at: Int, later: I
   claim way[at] + places[later..].count(place => place.kind == kind) < places[at].options.size
 
   if later < places.size {
-    prove places[later..] == [places[later]] + places[later + 1..]
     if places[later].kind == kind {
-      prove way[at] < way[later] and places[at].options.size == places[later].options.size
       leaves_room(places, way, kind, later, later + 1)
     } else {
       leaves_room(places, way, kind, at, later + 1)
@@ -59,8 +57,6 @@ proof fn swap_keeps_way(places: [Place], way: [Size], at: Int, later: Int) {
   claim rises_before(places, next, at)
   claim is_permutation(kinds_and_options(places, next), kinds_and_options(places, way))
 
-  prove places[at].options == places[later].options
-  prove is_valid(places, next)
   spec before = kinds_and_options(places, way)
   prove kinds_and_options(places, next)
     == before.with_item_at(at, before[later]).with_item_at(later, before[at])
@@ -74,6 +70,7 @@ proof fn sort_from(places: [Place], original: [Size], way: Choices, at: Int) {
   claim any rising: Choices { is_rising_form(places, rising, original) }
 
   if at == places.size {
+    // With every place sorted, this way is the rising one.
     prove is_rising_form(places, way, original)
   } else if range_list(at + 1, places.size)
         .first_where(i => places[i].kind == places[at].kind and way[i] < way[at])
@@ -85,7 +82,6 @@ proof fn sort_from(places: [Place], original: [Size], way: Choices, at: Int) {
       if places[i].kind == places[at].kind { way[at] < way[i] }
     } by {
       prove range_list(at + 1, places.size)[i - at - 1] == i
-      prove places[i].options == places[at].options
     }
 
     sort_from(places, original, way, at + 1)

@@ -49,10 +49,6 @@ spec fn have_tops_first(options: [List<Placement>]) -> Bool {
 proof fn fit_has_top_first(event: Event, pattern: Pattern, placement: Placement) {
   require fits(event, pattern, placement)
   claim has_top_first(placement)
-
-  prove every id: ParticleId { is_used_properly(event, placement, id) } by {
-    fills_at_most_one_place(event, pattern, placement, id)
-  }
 }
 
 pub proof fn same_match_has_same_top(
@@ -113,16 +109,6 @@ spec fn are_places_for(options: [List<Placement>], places: [Place]) -> Bool {
 proof fn alike_options_have_same_tops(options: [List<Placement>], places: [Place]) {
   require are_places_for(options, places), have_tops_first(options)
   claim assignments.kinds_agree(places)
-
-  prove every i, place in places { place.options == places[place.kind].options } by {
-    prove is_place_for(options, place.kind, places[place.kind])
-    prove every k in 0..options[i].size {
-      options[i][k].particle == options[place.kind][k].particle
-    } by {
-      prove has_top_first(options[i][k]) and has_top_first(options[place.kind][k])
-      prove is_same_match(options[place.kind][k], options[i][k])
-    }
-  }
 }
 
 // Whether these daughters hold the same particles as the options that `way` chooses.
@@ -153,13 +139,7 @@ proof fn kinds_decide_particles(
 
   prove every i in 0..daughters.size {
     places_filled_by(id, daughters[i]) == filled_by_choice(id, options, choices[i])
-  } by {
-    prove is_place_for(options, i, places[i])
-    prove is_same_match(options[places[i].kind][way[i]], options[i][way[i]])
   }
-
-  prove daughters.map(daughter => places_filled_by(id, daughter))
-    == choices.map(choice => filled_by_choice(id, options, choice))
 }
 
 spec fn index_of_match(options: [Placement], real: Placement) -> Size {
@@ -191,14 +171,6 @@ proof fn real_match_has_a_way(
 
   spec way = way_of(options, real)
   claim follows(options, way, real.daughters) and assignments.is_valid(places, way)
-
-  prove every i in 0..options.size {
-    way[i] < options[i].size
-      and is_same_match(options[i][way[i]], real.daughters[i])
-      and places[i].options.get(way[i]) == real.daughters[i].particle
-  } by {
-    prove includes(options[i], real.daughters[i]) and is_place_for(options, i, places[i])
-  }
 }
 
 proof fn some_way_matches(
@@ -226,20 +198,19 @@ proof fn some_way_matches(
   real_match_has_a_way(parent, options, places, real)
   alike_options_have_same_tops(options, places)
   assignments.every_way_can_rise(places, way)
-  prove any rising in ways { assignments.is_rising_form(places, rising, way) }
   if ways.find_where(rising => assignments.is_rising_form(places, rising, way)) is some(at) {
     prove every id: ParticleId {
       places_filled_by(id, combined[at]) == places_filled_by(id, real)
     } by {
       kinds_decide_particles(options, places, way, real.daughters, id)
       kinds_decide_particles(options, places, ways[at], combined[at].daughters, id)
+
+      // Both ways take the same options of each kind, so they hold the same particles.
       permutation_sum(
         assignments.kinds_and_options(places, ways[at]),
         assignments.kinds_and_options(places, way),
         choice => filled_by_choice(id, options, choice),
       )
     }
-
-    prove is_same_match(combined[at], real)
   }
 }

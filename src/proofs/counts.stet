@@ -11,8 +11,6 @@ proof fn counts_each_top_once(matches: [Match], tops: [ParticleId], end: Particl
   spec counted = range_list(0, end).filter(id => has_top(matches, id))
   prove every top in listed { counted.has(top) } by { prove range_list(0, end)[top] == top }
   pigeonhole(listed, top => top, counted)
-  prove counted.all_distinct(id => id)
-  prove every id in counted { listed.has(id) }
   pigeonhole(counted, id => id, listed)
 }
 
