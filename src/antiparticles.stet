@@ -23,6 +23,7 @@ pub fn Table.pair(edit self, first: Str, second: Str) {
   claim if not (old @partners).has(first) and not (old @partners).has(second) { succeeds }
   claim if succeeds { @partners.get(first) == second } else { identical(self, old self) }
   claim every name, partner in old @partners { @partners.get(name) == partner }
+  claim every name, _ in @partners { name == first or name == second or (old @partners).has(name) }
 
   if @partners.get(first) is some(partner) and partner != second {
     fail AlreadyPaired { name: first, partner }

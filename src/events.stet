@@ -25,6 +25,12 @@ pub fn Event.new(name: Str) -> Event {
 pub fn Event.add_daughter(edit self, parent: ParticleId, name: Str) -> ignorable ParticleId {
   require parent < @particles.size
   claim result == (old @particles).size and @particles.size == result + 1
+  claim @particles[result] == Particle { name, parent }
+  claim every id, before in old @particles {
+    @particles[id].name == before.name
+      and @particles[id].parent == before.parent
+      and @particles[id].daughters == before.daughters + if id == parent { [result] } else { [] }
+  }
 
   id = @particles.size
   @particles.push(Particle { name, parent })
