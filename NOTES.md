@@ -8,6 +8,10 @@
   reported, and the counts also give the number of decays, in which each parent counts once.
 - **What is the conjugate of a particle that the table leaves out?** We refuse to conjugate the
   pattern. Guessing that it's its own antiparticle would silently lose matches.
+- **Does a last line with no line end mean that the file was cut short?** We say no, and read it,
+  since files written by hand often end that way. So a file that was cut where its last line still
+  makes sense, as in `D0 -> K- pi`, is counted as it stands. The layout has no end mark to show the
+  cut.
 
 ## Rules that must always hold
 1. Every real match is found, whatever order the event or the pattern lists its daughters in.
@@ -27,9 +31,10 @@
 - `--conjugate` applies to every pattern of the run.
 - The table may repeat a pair, but not give a particle two antiparticles.
 - A `#` straight after a name is refused, so that a printed match isn't misread as a bare name.
-- Lines end with LF or CR LF. Anything else that some programs end a line with is refused, even in a
-  comment: a bare CR, NUL, VT, FF, FS, GS, RS, U+0085, U+2028 and U+2029. A CR or an FF is let
-  through if only spaces follow it. A pattern may run over several lines.
+- Whatever else some programs end a line with is refused as a bare CR is, even in a comment: NUL,
+  VT, FF, FS, GS, RS, U+0085, U+2028 and U+2029. A CR or an FF is let through if only spaces follow
+  it.
+- A pattern may run over several lines, and so may the one event that `parse_event` is given.
 - Matches are printed by event, then by pattern, then by top particle. Those from before a bad event
   have already been printed when the run stops.
 - A written pattern may nest 1,000 decays, which keeps it within the stack. Events have no limit.

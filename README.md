@@ -44,10 +44,11 @@ prints no counts. A wrong option or a file that can't be read exits with 2.
 
 An event file has one event on each line, written like a pattern without `...`. The table of
 antiparticles has a pair on each line, such as `pi+ pi-`, or `pi0 pi0` for a particle that is its
-own. It has to list every particle in the patterns. In both files, `#` begins a comment.
+own. It has to list every particle in the patterns. In both files, `#` begins a comment, and
+lines end with LF or CR LF. A file with a bare CR between its lines is refused.
 
-Names are compared exactly, and can't contain spaces, control or invisible characters, `[`, `]`, `#`,
-`->` or `...`. So `psi(2S)`, `π⁺` and `-211` are all names.
+Names are compared exactly, and can't contain spaces, control or invisible characters, `[`, `]`,
+`#`, `->` or `...`. So `psi(2S)`, `π⁺` and `-211` are all names.
 
 ## The library
 
@@ -71,20 +72,48 @@ fn main() {
 }
 ```
 
-`Search.new(pattern)` leaves out the conjugate. A `patterns.Pattern` and an `antiparticles.Table` can
-be built without text too, and `counts.Counts` adds up the columns above.
+`Search.new(pattern)` leaves out the conjugate. A `patterns.Pattern` and an `antiparticles.Table`
+can be built without text too, and `counts.Counts` adds up the columns above: its
+`find_and_add(search, event)` counts an event's matches and returns them.
 
 ## What's proved, and what's tested
 
 Proved of the library, for every event, pattern and table, whenever the call returns:
+- Every real match is found: any set of particles that fits the pattern, or its conjugate if that
+  was asked for, is among the matches, whichever daughter fills which place.
 - Each match that a search returns fits the pattern, or fits its conjugate if it's marked as one.
+- A match is marked as a conjugate just when its particles don't fit the pattern as it's written.
 - No two of those matches hold the same particles.
 - No particle fills two places in one match.
+- `Counts.find_and_add` adds to each of the four counts just what the table above says, for its
+  event. `Counts.add_event` adds up the list that it's given, and trusts that to be one event's
+  matches.
 - A conjugate has every name swapped as the table says, at every depth, and nothing else changed.
   Conjugating fails just when the table lacks a name, and doing it twice gives the pattern back.
+- Adding a daughter to an event, or a pair to a table, adds that and changes nothing else.
+
+Proved of the command:
+- It only writes up its counts once the event file has been read to the end, with no failed read,
+  and with no line, pattern or table refused.
+
+Where the proofs stop:
+- "Fits" means `fits` in src/placements.stet, which is short enough to read. That it means what the
+  notation above says is tested, by the model below.
+- They start from an event, a pattern and a table, and not from their text. So that the readers
+  refuse all that they don't understand is only tested.
+- They don't say that a call returns. One with a vast number of matches can run out of time or
+  memory, and a pattern that's built in code can be too deep for the stack. An index or a count that
+  went out of range would be caught at run time, and stop the program.
 
 Only tested:
-- That every real match is found, and that one which fits both ways isn't marked as a conjugate. The
-  search is compared with a brute-force model on all small trees of two charged species below a
-  neutral root, and on 3,000 larger ones with shuffled daughters.
-- Reading and writing the notation, the counts, and the command.
+- Reading the notation. The readers of events, patterns and tables are compared with a separate
+  model on every short text made of the notation's pieces, and the first two also on realistic lines
+  with any part cut out or replaced. Whatever they accept has to keep every word. Other line ends
+  than LF and CR, and invisible characters, are tried by example.
+- The order of the matches and of their particles. The search and its counts are compared with a
+  brute-force model on all small trees of two charged species below a neutral root, and on 3,000
+  larger ones with shuffled daughters.
+- That the command gives every line to every pattern, and prints what it found. Its counts are
+  compared with that model's on generated files. The printed matches, the messages and the exit
+  codes are tried by example.
+- That the search drops dead ends early, which only affects its speed.
