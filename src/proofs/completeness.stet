@@ -203,7 +203,6 @@ proof fn some_way_matches(
       places_filled_by(id, combined[at]) == places_filled_by(id, real)
     } by {
       kinds_decide_particles(options, places, way, real.daughters, id)
-      kinds_decide_particles(options, places, ways[at], combined[at].daughters, id)
 
       // Both ways take the same options of each kind, so they hold the same particles.
       permutation_sum(
