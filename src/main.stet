@@ -24,9 +24,14 @@ Options is cli.Cli {
   events as "EVENTS", patterns as "PATTERN", conjugate as "-c --conjugate TABLE"
 }
 
-// Counts are only made once the whole file has been read, with no line and no pattern refused.
+// Counts are only made once the whole file has been read, with no line, pattern or table refused.
 claim before summary(_, _) {
-  io.Reader.each_line returned _ and read_event never failed and read_queries returned _
+  io.Reader.each_line returned _
+    and read_event never failed
+    and read_queries returned _
+    and notation.parse_pattern never failed
+    and notation.parse_table never failed
+    and Search.with_conjugate never failed
 }
 
 // A mistake in a pattern, the table or an event.
