@@ -80,6 +80,18 @@ test "a file whose lines end with bare carriage returns is refused" with scenari
   })
 }
 
+test "a typeset mark or a plus sign isn't taken for a particle" with scenarios {
+  typeset = "write an arrow as `->`, and an ellipsis as `...`"
+  with_tool(() => {
+    expect run_command("- 'B+ -> K- ...'", input: "B+ -> D0 → K- pi+\n")
+      == refusal("-:1:10: {typeset}")
+    expect run_command("events 'J/psi -> mu+ mu- …'")
+      == refusal("pattern 1: {typeset}, on line 1, column 18")
+    expect run_command("events 'D0 -> K- + pi+'")
+      == refusal("pattern 1: a name needs a letter or a digit, on line 1, column 10")
+  })
+}
+
 test "a read that fails part of the way through a file gives no counts" with scenarios {
   set_time_limit(120s)
   with_tool(() => {
