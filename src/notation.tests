@@ -45,6 +45,46 @@ test "text that would silently be misread is refused" {
   expect event_error("A -> b\u{200b}") == "7: expected a particle's name"
 }
 
+fn every_char() -> List<Char> {
+  var chars = List<Char>()
+  for code in 0..=0x10ffff {
+    if Char.of(u32(code)) is some(c) { chars.push(c) }
+  }
+
+  chars
+}
+
+// Returns how many daughters each reader finds, if it accepts the line.
+fn daughter_counts(line: Str) -> List<Size> {
+  var counts = List<Size>()
+  {
+    counts.push(parse_event(line).particles[events.root].daughters.size)
+  } catch _ {}
+
+  { counts.push(parse_pattern(line).daughters.size) } catch _ {}
+  counts
+}
+
+test "letters and digits make a particle, and no other character does" {
+  set_time_limit(120s)
+  for c in every_char() {
+    counts = daughter_counts("A -> b {c}{c}")
+    if not (unicode.is_letter(c) or unicode.is_digit(c)) {
+      expect (c, counts.has(2)) == (c, false)
+    } else if not unicode.is_default_ignorable(c) {
+      expect (c, counts) == (c, [2, 2])
+    }
+  }
+}
+
+test "a mark that is written in another way is refused, however it's spaced" {
+  mark = each("→", "⟶", "⇒", "⟹", "↦", "↳", "⇾", "➔", "➝", "…", "⋯")
+  spaced = "{each("", " ")}{mark}{each("", " ")}"
+  line = each("A{spaced}b", "A -> b{spaced}c", "A -> [b -> c{spaced}] d", "A -> b{spaced}")
+  expect daughter_counts(line).is_empty()
+  expect parse_table("a{spaced} b") fails scan.ParseError { .. }
+}
+
 test "a name can't have a character that is invisible" {
   invisible = each("\u{ad}", "\u{200c}", "\u{200d}", "\u{2060}", "\u{fe0f}", "\u{feff}")
   expect event_error("A -> b{invisible}") == "7: expected a particle's name"
