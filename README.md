@@ -47,8 +47,9 @@ antiparticles has a pair on each line, such as `pi+ pi-`, or `pi0 pi0` for a par
 own. It has to list every particle in the patterns. In both files, `#` begins a comment, and
 lines end with LF or CR LF. A file with a bare CR between its lines is refused.
 
-Names are compared exactly, and can't contain spaces, control or invisible characters, `[`, `]`,
-`#`, `->` or `...`. So `psi(2S)`, `π⁺` and `-211` are all names.
+Names are compared exactly. A name needs a letter or a digit, and can't contain spaces, control or
+invisible characters, `[`, `]`, `#`, `->`, `...`, or a typeset form of those two, such as `→` or `…`.
+So `psi(2S)`, `π⁺` and `-211` are all names, and `D0 -> K- + pi+` is refused.
 
 ## The library
 

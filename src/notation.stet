@@ -52,6 +52,12 @@ fn is_name_char(c: Char) -> Bool {
   not (c.is_space() or c.is_unsafe_to_print() or unicode.is_default_ignorable(c))
 }
 
+// Editors and papers put these in place of `->` and `...`. In a name, they'd silently change what a
+// line means. The upright arrows are left out, since they may stand for a spin.
+fn is_typeset_mark(c: Char) -> Bool {
+  c is '…' | '⋯' | '←' | '→' | '↔'..='⇿' | '➔'..='➾' | '⟰'..='⟿'
+}
+
 fn is_at(input: Scanner, token: Str) -> Bool {
   var ahead = copy input
   ahead.eat(token)
@@ -62,6 +68,10 @@ fn read_name(edit input: Scanner) -> Str {
   start = input.offset()
   while input.peek() is some(c) and is_name_char(c) {
     if is_at(input, arrow) or is_at(input, ellipsis) { break }
+    if is_typeset_mark(c) {
+      fail input.error("write an arrow as `->`, and an ellipsis as `...`")
+    }
+
     _ = input.next()
   }
 
@@ -72,7 +82,13 @@ fn read_name(edit input: Scanner) -> Str {
     fail input.error("a name can't have a #, and a comment needs a space first")
   }
 
-  input.text_since(start)
+  // Otherwise the + in `D0 -> K- + pi+` would be a third daughter.
+  name = input.text_since(start)
+  if not name.chars.any(c => unicode.is_letter(c) or unicode.is_digit(c)) {
+    fail input.error_at(start, "a name needs a letter or a digit")
+  }
+
+  name
 }
 
 // Reads an event, whose particles get their ids in the order that they're written.

@@ -21,6 +21,7 @@ test "names are spelled as physicists spell them" {
   expect names(parse_event("psi(2S) -> J/psi K*(892)0 π⁺ eta' -211"))
     == ["psi(2S)", "J/psi", "K*(892)0", "π⁺", "eta'", "-211"]
   expect names(parse_event("tau-->pi- nu_tau")) == ["tau-", "pi-", "nu_tau"]
+  expect names(parse_event("Λ↑ -> p↓ π⁻")) == ["Λ↑", "p↓", "π⁻"]
   expect names(parse_event("gamma")) == ["gamma"]
 }
 
@@ -219,6 +220,8 @@ fn model_words(line: Str) -> List<Text>? {
   if comment is not none and ends_in_name { none } else { words }
 }
 
+fn is_name(word: Str) -> Bool { word.bytes.any(byte => byte.is_letter() or byte.is_digit()) }
+
 fn is_well_formed(words: [Text], allows_extras: Bool) -> Bool {
   var shape = words
     .map(word => match word {
@@ -226,7 +229,7 @@ fn is_well_formed(words: [Text], allows_extras: Bool) -> Bool {
       "..." => if allows_extras { "." } else { "?" }
       "[" => "["
       "]" => "]"
-      else => "n"
+      else => if is_name(word) { "n" } else { "?" }
     })
     .join("")
   if shape == "n" { return true }
@@ -304,7 +307,7 @@ fn model_table(text: Str) -> Map<Text, Text>? {
     words = try model_words(line)
     if words.is_empty() { continue }
     [first, second] = words else return none
-    if marks.has(first) or marks.has(second) { return none }
+    if not (is_name(first) and is_name(second)) { return none }
     pairs.append([(first, second), (second, first)])
   }
 
