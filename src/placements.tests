@@ -52,6 +52,13 @@ test "a daughter's 10^11 placements aren't listed if its sibling is missing" {
   expect at_root("X -> [a -> {"g ".repeat(20)}...] K", "X -> [a -> {"g ".repeat(40)}] p").is_empty()
 }
 
+test "a jet's 10^10 placements aren't listed for a place that it can't have" {
+  // Only the first jet has a muon, so the pions have to be the second's.
+  pattern = "Z -> [jet -> {"pi+ pi- ".repeat(4)}...] [jet -> mu+ ...]"
+  event = "Z -> [jet -> mu+ {"pi+ pi- ".repeat(40)}] [jet -> {"pi+ pi- ".repeat(4)}]"
+  expect at_root(pattern, event) == [[0, 83, 84, 85, 86, 87, 88, 89, 90, 91, 1, 2]]
+}
+
 test "identical daughters aren't permuted, however they're written" {
   pattern = "X -> {"[a -> b c] [a -> c b] [a -> b c ...] ".repeat(15)}"
   expect at_root(pattern, "X -> {"[a -> b c] ".repeat(45)}").size == 1
