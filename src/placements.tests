@@ -63,3 +63,38 @@ test "identical daughters aren't permuted, however they're written" {
   pattern = "X -> {"[a -> b c] [a -> c b] [a -> b c ...] ".repeat(15)}"
   expect at_root(pattern, "X -> {"[a -> b c] ".repeat(45)}").size == 1
 }
+
+// Returns the ways to give three places a daughter each, out of four.
+fn fillings_by_trial(suits: fn(Int, Int) -> Bool) -> List<[Int; 3]> {
+  List.filled_by(64, way => [way % 4, way / 4 % 4, way / 16]).filter(picks => {
+    Set.of(picks).size == 3 and suits(0, picks[0]) and suits(1, picks[1]) and suits(2, picks[2])
+  })
+}
+
+// A daughter has one placement for each place that it fills in some match, and 10^8 for each other
+// place that it suits. So this only ends if none of those are listed.
+test "however places compete for daughters, only what is in a match is listed" {
+  set_time_limit(120s)
+  decays = List.filled_by(3, place => "[a -> {"g{place} ".repeat(8)}...]").join(" ")
+  for bits in 0..1 << 12 {
+    suits =
+      List.filled_by(3, place => List.filled_by(4, at => ((bits >> (4 * place + at)) & 1) == 1))
+    fillings = fillings_by_trial((place, at) => suits[place][at])
+
+    var daughters = ""
+    for at in 0..4 {
+      daughters.add("[a -> b ")
+      for place in 0..3 {
+        is_matched = fillings.any(picks => picks[place] == at)
+        if suits[place][at] {
+          daughters.add("g{place} ".repeat(if is_matched { 8 } else { 40 }))
+        }
+      }
+
+      daughters.add("]")
+    }
+
+    found = at_root("Y -> [X -> {decays} ...]", "Y -> [X -> {daughters}]")
+    expect (bits, found.size) == (bits, fillings.size)
+  }
+}
