@@ -213,6 +213,45 @@ pub fn can_fill(candidates: [List<ParticleId>]) -> Bool {
   not has_shortage(candidates, rivals)
 }
 
+// Returns, for each place, the daughters that it can have while all the other places are filled.
+// It may keep too many if the places can't be filled at all, so ask `can_fill` first.
+pub fn usable_candidates(candidates: [List<ParticleId>]) -> List<List<ParticleId>> {
+  claim result.size == candidates.size
+  claim every place, daughters in result {
+    every daughter in daughters { candidates[place].has(daughter) }
+  }
+
+  claim every picks: List<ParticleId> {
+    if is_filling(candidates, picks) { is_filling(result, picks) }
+  }
+
+  // Most decays leave no choice.
+  if candidates.all(daughters => daughters.size == 1) { return copy candidates }
+
+  // Places with the same candidates can trade them freely. So a daughter only has to be tried if
+  // it's in two different lists.
+  var list_counts = Map<ParticleId, Int>()
+  for daughters in Set.of(candidates) {
+    for daughter in daughters { list_counts.increment(daughter) }
+  }
+
+  List.filled_by(candidates.size, place => candidates[place].filter(daughter => {
+    list_counts.get(daughter) == 1 or can_fill_with(candidates, place, daughter)
+  }))
+}
+
+// Returns whether every place can be filled when this one has this daughter.
+fn can_fill_with(candidates: [List<ParticleId>], place: Size, daughter: ParticleId) -> Bool {
+  require place < candidates.size
+  claim every picks: List<ParticleId> {
+    if is_filling(candidates, picks) and picks[place] == daughter { result }
+  }
+
+  var narrowed = copy candidates
+  narrowed[place] = [daughter]
+  can_fill(narrowed)
+}
+
 // Returns whether these places have too few daughters between them.
 fn has_shortage(candidates: [List<ParticleId>], rivals: [Size]) -> Bool {
   require every place in rivals { place < candidates.size }

@@ -77,19 +77,20 @@ pub fn find_at(event: Event, parent: ParticleId, pattern: Pattern) -> List<Place
     if real.particle == parent and fits(event, pattern, real) { includes(result, real) }
   }
 
-  // One daughter can have a great many placements, so don't list them if another has none.
-  if not can_place(event, parent, pattern) { return [] }
+  // One daughter can have a great many placements, so only list them for a place that it fills in
+  // some match.
+  candidates = find_candidates(event, parent, pattern) else return []
+  usable = assignments.usable_candidates(candidates)
 
-  daughters = event.particles[parent].daughters
   var options = List<List<Placement>>()
   for at, wanted in pattern.daughters {
     invariant every i in 0..at {
-      has_every_fit(event, daughters, pattern.daughters[i], options[i])
+      has_every_fit(event, usable[i], pattern.daughters[i], options[i])
     }
 
     var found = List<Placement>()
-    for searched, daughter in daughters {
-      invariant has_every_fit(event, daughters[..searched], wanted, found)
+    for searched, daughter in usable[at] {
+      invariant has_every_fit(event, usable[at][..searched], wanted, found)
 
       found.append(find_at(event, daughter, wanted))
     }
@@ -131,14 +132,21 @@ spec fn are_options(
   }
 }
 
-// Returns whether there's any placement, without listing them.
-fn can_place(event: Event, parent: ParticleId, pattern: Pattern) -> Bool {
-  claim if result {
+// Returns the daughters that suit each of the pattern's places, or none if there's no placement. It
+// doesn't list any placements.
+fn find_candidates(event: Event, parent: ParticleId, pattern: Pattern) -> List<List<ParticleId>>? {
+  claim if result is some(candidates) {
     pattern.accepts(event.particles[parent].name, event.particles[parent].daughters.size)
+      and candidates.size == pattern.daughters.size
+      and every suitable in candidates {
+        every daughter in suitable { event.particles[parent].daughters.has(daughter) }
+      }
   }
 
   claim every real: Placement {
-    if real.particle == parent and fits(event, pattern, real) { result }
+    if real.particle == parent and fits(event, pattern, real) {
+      result is some(candidates) and assignments.is_filling(candidates, tops_of(real.daughters))
+    }
   }
 
   particle = event.particles[parent]
@@ -150,8 +158,8 @@ fn can_place(event: Event, parent: ParticleId, pattern: Pattern) -> Bool {
     pigeonhole(real.daughters, daughter => daughter.particle, particle.daughters)
   }
 
-  if not pattern.accepts(particle.name, particle.daughters.size) { return false }
-  if pattern.daughters.is_empty() { return true }
+  if not pattern.accepts(particle.name, particle.daughters.size) { return none }
+  if pattern.daughters.is_empty() { return [] }
 
   var candidates = List<List<ParticleId>>()
   for at, wanted in pattern.daughters {
@@ -164,7 +172,7 @@ fn can_place(event: Event, parent: ParticleId, pattern: Pattern) -> Bool {
     for searched, daughter in particle.daughters {
       invariant has_every_top(event, particle.daughters[..searched], wanted, suitable)
 
-      if can_place(event, daughter, wanted) { suitable.push(daughter) }
+      if find_candidates(event, daughter, wanted) is not none { suitable.push(daughter) }
     }
 
     candidates.push(suitable)
@@ -172,13 +180,11 @@ fn can_place(event: Event, parent: ParticleId, pattern: Pattern) -> Bool {
 
   prove every real: Placement {
     if real.particle == parent and fits(event, pattern, real) {
-      any picks: List<ParticleId> { assignments.is_filling(candidates, picks) }
+      assignments.is_filling(candidates, tops_of(real.daughters))
     }
-  } by {
-    prove assignments.is_filling(candidates, real.daughters.map(daughter => daughter.particle))
   }
 
-  assignments.can_fill(candidates)
+  if assignments.can_fill(candidates) { candidates } else { none }
 }
 
 // Returns the ways to choose one of the options for each of the parent's places.

@@ -26,6 +26,10 @@ spec fn has_every_top(
   }
 }
 
+spec fn tops_of(placements: [Placement]) -> [ParticleId] {
+  placements.map(placement => placement.particle)
+}
+
 spec fn is_made_of(parent: ParticleId, options: [List<Placement>], real: Placement) -> Bool {
   real.particle == parent
     and real.daughters.size == options.size
