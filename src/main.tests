@@ -126,6 +126,13 @@ test "a bad pattern or table is refused before any event is read" with scenarios
   })
 }
 
+test "a table that isn't UTF-8 is refused as an event file is, with the line" with scenarios {
+  with_tool(() => {
+    write_file("table", concat(["pi+ pi-\n# 0.5 ", [0xb5], "m\n"]))
+    expect run_command("events -c table pi+") == refusal("table:2: this isn't UTF-8")
+  })
+}
+
 test "a missing file or argument exits with 2" with scenarios {
   with_tool(() => {
     expect run_command("x Z") == refusal("\"x\": no such file or folder", 2)
