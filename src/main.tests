@@ -133,6 +133,20 @@ test "a table that isn't UTF-8 is refused as an event file is, with the line" wi
   })
 }
 
+test "whatever is wrong with a line of either file, the run exits with 1 and names that line" (
+  damage: List<u8>,
+) with scenarios {
+  (arguments, good_line) = each(("file g", "g -> g\n"), ("events -c file g", "g g\n"))
+  with_tool(() => {
+    write_file("file", concat([good_line, damage.replace("\n", " "), "\n", good_line]))
+    outcome = run_command("--counts {arguments}")
+    if outcome.exit_code != 0 or damage.utf8() is none {
+      expect outcome.exit_code == 1 and outcome.stdout.is_empty()
+      expect outcome.stderr.starts_with("decays: file:2:")
+    }
+  })
+}
+
 test "a missing file or argument exits with 2" with scenarios {
   with_tool(() => {
     expect run_command("x Z") == refusal("\"x\": no such file or folder", 2)
