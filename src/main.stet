@@ -39,8 +39,18 @@ type BadInput { message: Text }
 
 type Query { search: Search, counts: Counts = Counts {} }
 
+fn not_utf8(file_name: Str, line_number: Int) -> BadInput {
+  BadInput { message: "{file_name}:{line_number}: this isn't UTF-8" }
+}
+
 fn read_table(file: cli.File) -> Table {
-  text = io.read_text(file.path())
+  bytes = io.read(file.path())
+  text = bytes.utf8() else {
+    index = bytes.split('\n').list().find_where(line => line.utf8() is none)
+      else panic("lines of UTF-8 join to make UTF-8")
+    fail not_utf8(file.text(), index + 1)
+  }
+
   notation.parse_table(text) catch e {
     fail BadInput { message: "{file.text()}:{e.line}:{e.column}: {e.message}" }
   }
@@ -74,7 +84,7 @@ fn read_event(line: [u8], file_name: Str, line_number: Int) -> Event? {
     }
   }
 
-  text = line.utf8() else fail BadInput { message: "{file_name}:{line_number}: this isn't UTF-8" }
+  text = line.utf8() else fail not_utf8(file_name, line_number)
   if notation.is_blank(text) { return none }
   notation.parse_event(text) catch e {
     fail BadInput { message: "{file_name}:{line_number}:{e.column}: {e.message}" }
