@@ -91,6 +91,11 @@ test "a name can't have a character that is invisible" {
   expect event_error("A -> b{invisible}") == "7: expected a particle's name"
 }
 
+test "a blank that Unicode doesn't call a space can't join two names into one" {
+  blank = each("\u{2800}", "\u{fff9}", "\u{fffc}", "\u{1d159}")
+  expect event_error("D0 -> K-{blank}pi+") == "9: expected a particle's name"
+}
+
 test "a foreign line end can't hide or join what follows it" {
   end = each(
     "\r",
