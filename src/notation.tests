@@ -96,6 +96,19 @@ test "a blank that Unicode doesn't call a space can't join two names into one" {
   expect event_error("D0 -> K-{blank}pi+") == "9: expected a particle's name"
 }
 
+test "every character that a name can have is one that can be seen" {
+  set_time_limit(120s)
+
+  // Unicode has no property for the symbols that are drawn as nothing.
+  blank_symbols = ['\u{2800}', '\u{fffc}', '\u{1d159}']
+  for c in every_char() {
+    event = parse_event("a{c}b") catch _ { continue }
+    is_seen =
+      unicode.is_printable(c) and not unicode.is_default_ignorable(c) and not blank_symbols.has(c)
+    expect (c, is_seen, names(event)) == (c, true, ["a{c}b"])
+  }
+}
+
 test "a foreign line end can't hide or join what follows it" {
   end = each(
     "\r",
