@@ -49,7 +49,8 @@ pub fn is_blank(line: Str) -> Bool {
 // What can't be seen is refused, since a name with it would silently match nothing.
 fn is_name_char(c: Char) -> Bool {
   if c is '!'..='~' { return c is not '[' | ']' | '#' }
-  not (c.is_space() or c.is_unsafe_to_print() or unicode.is_default_ignorable(c))
+  if c is '\u{2800}' | '\u{fffc}' | '\u{1d159}' { return false }  // These symbols are drawn blank.
+  unicode.is_printable(c) and not (c.is_space() or unicode.is_default_ignorable(c))
 }
 
 // Editors and papers put these in place of `->` and `...`. In a name, they'd silently change what a
