@@ -5,7 +5,7 @@ any order, charge conjugates are found on request, and each physical match count
 
 ## The command
 
-    stet release -o out/decays
+    stet release
     out/decays examples/events.txt --conjugate examples/antiparticles.txt \
       'D*+ -> [D0 -> K- pi+] pi+' 'K_S0 -> pi+ pi-'
 
@@ -53,18 +53,19 @@ So `psi(2S)`, `π⁺` and `-211` are all names, and `D0 -> K- + pi+` is refused.
 
 ## The library
 
+Add it to your own Stet project with `stet add THIS_FOLDER lab/decays`, where `lab` is any name.
+
 ```stet
-import /src/events { Event }
-import /src/notation
-import /src/searches { Search }
+import lab/decays { Event, Search }
+import lab/decays/notation
 
 fn main() {
   table = notation.parse_table("D0 anti-D0\nK+ K-\npi+ pi-")
   search = Search.with_conjugate(notation.parse_pattern("D0 -> K- pi+"), table)
 
   var event = Event.new("anti-D0")
-  event.add_daughter(events.root, "pi-")
-  event.add_daughter(events.root, "K+")
+  event.add_daughter(decays.root, "pi-")
+  event.add_daughter(decays.root, "K+")
 
   for found in search.find(event) {
     // The particles come in the pattern's order, so this prints [0, 2, 1] true.
@@ -73,9 +74,9 @@ fn main() {
 }
 ```
 
-`Search.new(pattern)` leaves out the conjugate. A `patterns.Pattern` and an `antiparticles.Table`
-can be built without text too, and `counts.Counts` adds up the columns above: its
-`find_and_add(search, event)` counts an event's matches and returns them.
+`Search.new(pattern)` leaves out the conjugate. A `Pattern` and a `Table` can be built without
+text too, and `Counts` adds up the columns above: its `find_and_add(search, event)` counts an
+event's matches and returns them.
 
 ## What's proved, and what's tested
 

@@ -19,7 +19,7 @@ pub NotInTable is Shown {
 pub fn Table.new() -> Table { Table { partners: Map() } }
 
 // Makes two particles each other's antiparticles. For one that is its own, give its name twice.
-pub fn Table.pair(edit self, first: Str, second: Str) {
+pub fn Table.pair(edit self, first: Str, second: Str) fails AlreadyPaired {
   claim if not (old @partners).has(first) and not (old @partners).has(second) { succeeds }
   claim if succeeds { @partners.get(first) == second } else { identical(self, old self) }
   claim every name, partner in old @partners { @partners.get(name) == partner }
@@ -52,7 +52,7 @@ pub spec fn has_every_name(table: Table, pattern: Pattern) -> Bool {
     and every daughter in pattern.daughters { has_every_name(table, daughter) }
 }
 
-pub fn Table.conjugate(self, pattern: Pattern) -> Pattern {
+pub fn Table.conjugate(self, pattern: Pattern) -> Pattern fails NotInTable {
   claim succeeds == has_every_name(self, pattern)
   claim if succeeds { is_conjugate(self, pattern, result) }
 

@@ -1,4 +1,4 @@
-import ./notation { format_pattern, parse_pattern, parse_table }
+import /notation { format_pattern, parse_pattern, parse_table }
 
 fn conjugate_of(pattern: Str) -> Text {
   table = parse_table("B0 anti-B0\nD+ D-\nK+ K-\npi+ pi-\npi0 pi0\nK_S0 K_S0")

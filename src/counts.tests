@@ -1,4 +1,4 @@
-import ./notation { parse_event, parse_pattern, parse_table }
+import /notation { parse_event, parse_pattern, parse_table }
 import ./searches { Search }
 
 test "a decay or an event counts once, however many matches it holds" {

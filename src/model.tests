@@ -3,7 +3,7 @@
 // notation.
 import random
 import ./counts { Counts }
-import ./notation
+import /notation
 import ./searches { Search }
 
 pub table Species | text: Str {

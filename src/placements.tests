@@ -1,4 +1,4 @@
-import ./notation { parse_event, parse_pattern }
+import /notation { parse_event, parse_pattern }
 
 fn at_root(pattern: Str, event: Str) -> List<List<ParticleId>> {
   find_at(parse_event(event), events.root, parse_pattern(pattern)).map(found => found.particles())

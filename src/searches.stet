@@ -1,5 +1,5 @@
 // Finds a pattern, and its conjugate if that's wanted, anywhere in an event.
-import ./antiparticles { Table }
+import ./antiparticles { NotInTable, Table }
 import ./events { Event, ParticleId }
 import ./patterns { Pattern }
 import ./placements { Placement }
@@ -18,7 +18,7 @@ pub fn Search.new(take pattern: Pattern) -> Search {
 }
 
 // Fails if the table leaves out one of the pattern's particles.
-pub fn Search.with_conjugate(take pattern: Pattern, table: Table) -> Search {
+pub fn Search.with_conjugate(take pattern: Pattern, table: Table) -> Search fails NotInTable {
   claim succeeds == antiparticles.has_every_name(table, old pattern)
   claim if succeeds {
     result.pattern == old pattern

@@ -1,4 +1,4 @@
-import ./notation { parse_event, parse_pattern, parse_table }
+import /notation { parse_event, parse_pattern, parse_table }
 
 // Returns each match's particles, and whether it's a conjugate.
 fn both_ways(pattern: Str, event: Str) -> List<(List<ParticleId>, Bool)> {

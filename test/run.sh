@@ -1,6 +1,10 @@
 #!/bin/sh
-# Tests the output and exit codes of the built program, $PROGRAM. It runs in an empty folder.
+# Tests the output and exit codes of the built program, $PROGRAM.
 set -eu
+
+folder=$(mktemp -d)
+trap 'rm -rf "$folder"' EXIT
+cd "$folder"
 
 printf 'D+ D-\nK+ K-\npi+ pi-\n' > table
 printf 'D+ -> pi+ K- pi+\nD- -> K+ pi- pi-\nD+ -> K+ pi+ pi-\n' > events

@@ -1,10 +1,10 @@
 // These tests run the real main on a simulated machine.
 import random
 import server/scenarios { CommandResult, run_command, write_file }
-import ./model
+import /src/model
 
-const example_events: [u8] = embed "../examples/events.txt"
-const example_table: [u8] = embed "../examples/antiparticles.txt"
+const example_events: [u8] = embed "../../examples/events.txt"
+const example_table: [u8] = embed "../../examples/antiparticles.txt"
 
 fn with_tool(scene: fn()) {
   scenarios.run(main, autostart: false, () => {

@@ -1,13 +1,10 @@
 // decays EVENTS PATTERN... [--conjugate TABLE] [--counts]
 import cli
+import decays { Counts, Event, Search, Table }
 import io
 import system
 import unicode
-import ./antiparticles { Table }
-import ./counts { Counts }
-import ./events { Event }
-import ./notation
-import ./searches { Search }
+import decays/notation
 
 // Finds decay patterns, such as 'D*+ -> [D0 -> K- pi+ ...] pi+', in a file that has one event on
 // each line. `...` allows extra daughters.

@@ -1,12 +1,12 @@
 // Reads and writes decays as physicists do, as in `D*+ -> [D0 -> K- pi+] pi+`.
 //
 // Square brackets do the grouping, because names such as psi(2S) have round ones.
+
+pub module
+
 import scan { Scanner }
 import unicode
-import ./antiparticles { Table }
-import ./events { Event, ParticleId }
-import ./patterns { Pattern }
-import ./placements { Placement }
+import ./decays { Event, ParticleId, Pattern, Placement, Table }
 
 const arrow = "->"
 const ellipsis = "..."
@@ -93,7 +93,7 @@ fn read_name(edit input: Scanner) -> Str {
 }
 
 // Reads an event, whose particles get their ids in the order that they're written.
-pub fn parse_event(text: Str) -> Event {
+pub fn parse_event(text: Str) -> Event fails scan.ParseError {
   var input = new_scanner(text)
   var event = Event.new(read_name(edit input))
   if input.skip_to_token() is none { return event }
@@ -103,7 +103,7 @@ pub fn parse_event(text: Str) -> Event {
   var open = List<ParticleId>()
   loop {
     has_decay = input.eat_token("[")
-    id = event.add_daughter(open.last() else events.root, read_name(edit input))
+    id = event.add_daughter(open.last() else decays.root, read_name(edit input))
     if has_decay {
       input.expect_token(arrow)
       open.push(id)
@@ -124,7 +124,7 @@ pub fn parse_event(text: Str) -> Event {
 fn is_at_decay_end(edit input: Scanner) -> Bool { input.skip_to_token() is none | some(']') }
 
 // Reads a pattern. It's written like an event, but a list of daughters may end with `...`.
-pub fn parse_pattern(text: Str) -> Pattern {
+pub fn parse_pattern(text: Str) -> Pattern fails scan.ParseError {
   var input = new_scanner(text)
   name = read_name(edit input)
   if input.skip_to_token() is none { return Pattern { name } }
@@ -186,7 +186,7 @@ pub fn format_placement(event: Event, placement: Placement) -> Text {
 }
 
 // Reads a table of antiparticles, which has a line such as `pi+ pi-` or `pi0 pi0` for each pair.
-pub fn parse_table(text: Str) -> Table {
+pub fn parse_table(text: Str) -> Table fails scan.ParseError {
   var table = Table.new()
   for index, line in text.trim_prefix("\u{feff}").lines() {
     if is_blank(line) { continue }

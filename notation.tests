@@ -7,10 +7,10 @@ fn event_error(text: Str) -> Text {
 
 test "an event's particles are numbered as they're written" {
   var expected = Event.new("D*+")
-  d0 = expected.add_daughter(events.root, "D0")
+  d0 = expected.add_daughter(decays.root, "D0")
   expected.add_daughter(d0, "K-")
   expected.add_daughter(d0, "pi+")
-  expected.add_daughter(events.root, "pi+")
+  expected.add_daughter(decays.root, "pi+")
 
   event = parse_event(each("D*+ -> [D0 -> K- pi+] pi+", "\tD*+->[ D0->K- pi+ ]pi+ # slow pion"))
   expect event == expected
@@ -59,7 +59,7 @@ fn every_char() -> List<Char> {
 fn daughter_counts(line: Str) -> List<Size> {
   var counts = List<Size>()
   {
-    counts.push(parse_event(line).particles[events.root].daughters.size)
+    counts.push(parse_event(line).particles[decays.root].daughters.size)
   } catch _ {}
 
   { counts.push(parse_pattern(line).daughters.size) } catch _ {}
@@ -263,7 +263,7 @@ fn is_well_formed(words: [Text], allows_extras: Bool) -> Bool {
   shape == "n" or shape == "n."
 }
 
-fn as_pattern(event: Event, id: ParticleId = events.root) -> Pattern {
+fn as_pattern(event: Event, id: ParticleId = decays.root) -> Pattern {
   particle = event.particles[id]
   Pattern {
     name: particle.name,
