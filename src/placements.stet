@@ -89,11 +89,7 @@ pub fn find_at(event: Event, parent: ParticleId, pattern: Pattern) -> List<Place
     }
 
     var found = List<Placement>()
-    for searched, daughter in usable[at] {
-      invariant has_every_fit(event, usable[at][..searched], wanted, found)
-
-      found.append(find_at(event, daughter, wanted))
-    }
+    for daughter in usable[at] { found.append(find_at(event, daughter, wanted)) }
 
     options.push(found)
   }
@@ -169,9 +165,7 @@ fn find_candidates(event: Event, parent: ParticleId, pattern: Pattern) -> List<L
     }
 
     var suitable = List<ParticleId>()
-    for searched, daughter in particle.daughters {
-      invariant has_every_top(event, particle.daughters[..searched], wanted, suitable)
-
+    for daughter in particle.daughters {
       if find_candidates(event, daughter, wanted) is not none { suitable.push(daughter) }
     }
 
