@@ -10,8 +10,14 @@
   pattern. Guessing that it's its own antiparticle would silently lose matches.
 - **Does a last line with no line end mean that the file was cut short?** We say no, and read it,
   since files written by hand often end that way. So a file that was cut where its last line still
-  makes sense, as in `D0 -> K- pi`, is counted as it stands. The layout has no end mark to show the
-  cut.
+  makes sense is counted as it stands, and `D0 -> K- pi+ pi0`, cut before the pi0, is a false match
+  for `D0 -> K- pi+`. The layout has no end mark to show the cut.
+- **Should a name that is in no event be reported?** We say nothing, since a rare particle may
+  really be absent. So a slip that makes another valid name gives a count of 0, as `D0->K-pi+` does,
+  or `K−` with a typeset minus. The alternative is a warning on standard error.
+- **Should a comment need a space after its `#`?** We say no, in patterns as in files. So ROOT's
+  way of writing Greek letters starts a comment, and `D0 -> K- #pi+` is read as `D0 -> K-`. The
+  alternative is to refuse it, along with comments such as `#run 7`.
 
 ## Rules that must always hold
 1. Every real match is found, whatever order the event or the pattern lists its daughters in.
@@ -39,4 +45,5 @@
 - Matches are printed by event, then by pattern, then by top particle. Those from before a bad event
   have already been printed when the run stops.
 - A written pattern may nest 1,000 decays, which keeps it within the stack. Events have no limit.
-- Events are read one at a time, but all of one pattern's matches in one event are held in memory.
+- Events are read one at a time, but all of one pattern's matches in one event are held in memory,
+  even with `--counts`. That takes some 400 bytes for a match of five particles.

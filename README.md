@@ -48,7 +48,7 @@ own. It has to list every particle in the patterns. In both files, `#` begins a 
 lines end with LF or CR LF. A file with a bare CR between its lines is refused.
 
 Names are compared exactly. A name needs a letter or a digit, and can't contain spaces, control or
-invisible characters, `[`, `]`, `#`, `->`, `...`, or a typeset form of those two, such as `→` or `…`.
+invisible characters, `[`, `]`, `#`, `->`, `...`, or a typeset arrow or ellipsis such as `→` or `…`.
 So `psi(2S)`, `π⁺` and `-211` are all names, and `D0 -> K- + pi+` is refused.
 
 ## The library
@@ -106,16 +106,20 @@ Where the proofs stop:
 - They don't say that a call returns. One with a vast number of matches can run out of time or
   memory, and a pattern that's built in code can be too deep for the stack. An index or a count that
   went out of range would be caught at run time, and stop the program.
+- Nor do they say how long it takes. Sibling decays that differ only in their `...` are tried in
+  every arrangement, so ten `[a -> b]` beside ten `[a -> b ...]` can take 10 seconds for one match.
 
 Only tested:
 - Reading the notation. The readers of events, patterns and tables are compared with a separate
   model on every short text made of the notation's pieces, and the first two also on realistic lines
-  with any part cut out or replaced. Whatever they accept has to keep every word. Other line ends
-  than LF and CR, and invisible characters, are tried by example.
+  with any part cut out or replaced. Whatever they accept has to keep every word. Every Unicode
+  character is tried in a name. Other line ends than LF and CR, and typeset marks, are tried by
+  example.
 - The order of the matches and of their particles. The search and its counts are compared with a
   brute-force model on all small trees of two charged species below a neutral root, and on 3,000
   larger ones with shuffled daughters.
 - That the command gives every line to every pattern, and prints what it found. Its counts are
   compared with that model's on generated files. The printed matches, the messages and the exit
   codes are tried by example.
-- That the search drops dead ends early, which only affects its speed.
+- That the search drops dead ends early, and only looks into a daughter for a place that it can
+  have. Both only affect its speed.
