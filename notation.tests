@@ -137,6 +137,20 @@ test "a pattern may run over several lines, and end with any space" {
     == parse_pattern("A -> b c")
 }
 
+const unspaced_comment = "a name can't have a #, and a comment needs a space after it"
+
+fn refusal_by(reader: fn() fails scan.ParseError) -> Text {
+  reader() catch e { return "{e.line}:{e.column}: {e.message}" }
+  "accepted"
+}
+
+test "a particle that is written with a # is refused" {
+  (text, place) = each(("D0 -> K- pi+\n  #pi0", "2:3"), ("B0 -> [D0 -> K- pi+]#pi0", "1:21"))
+  expect refusal_by(() => { _ = parse_pattern(text) }) == "{place}: {unspaced_comment}"
+  expect refusal_by(() => { _ = parse_event(text) }) == "{place}: {unspaced_comment}"
+  expect refusal_by(() => { _ = parse_table("pi+ pi- #pions") }) == "1:9: {unspaced_comment}"
+}
+
 test "an event can be very deep" {
   depth = 100_000
   event = parse_event("e- -> {"[e- -> ".repeat(depth)}e-{"]".repeat(depth)}")

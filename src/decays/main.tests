@@ -92,6 +92,37 @@ test "a typeset mark or a plus sign isn't taken for a particle" with scenarios {
   })
 }
 
+test "a particle that is written with a # isn't taken for a comment" with scenarios {
+  unspaced = "a name can't have a #, and a comment needs a space after it"
+  with_tool(() => {
+    expect run_command("- 'J/psi -> mu+ mu- #gamma'", input: "J/psi -> mu+ mu-\n")
+      == refusal("pattern 1: {unspaced}, on line 1, column 18")
+    expect run_command("- 'D0 -> K- pi+' B0", input: "D0 -> K- pi+\nD0 -> K- pi+ #pi0\n")
+      == CommandResult {
+        ..refusal("-:2:14: {unspaced}"),
+        stdout: "line 1, pattern 1: D0#0 -> K-#1 pi+#2\n",
+      }
+  })
+}
+
+test "a # starts a comment at the start of a line, or before a space or the line's end"
+    with scenarios {
+  lines = ["#run 7", "  #D0 -> K- pi+", "D0 -> K- pi+ # was #pi+", "D0 -> pi+ K- #", ""]
+  input = lines.join(each("\n", "\r\n"))
+  expected = """
+    line 3, pattern 1: D0#0 -> K-#1 pi+#2
+    line 4, pattern 1: D0#0 -> K-#2 pi+#1
+    events read: 2
+    matches  conjugates  decays  events  pattern
+          2           0       2       2  1: D0 -> K- pi+
+
+    """
+  with_tool(() => {
+    expect run_command("- 'D0 -> K- pi+ # signal'", input: input)
+      == CommandResult { stdout: expected }
+  })
+}
+
 test "a read that fails part of the way through a file gives no counts" with scenarios {
   set_time_limit(120s)
   with_tool(() => {
