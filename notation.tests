@@ -151,6 +151,27 @@ test "a particle that is written with a # is refused" {
   expect refusal_by(() => { _ = parse_table("pi+ pi- #pions") }) == "1:9: {unspaced_comment}"
 }
 
+test "a # in front of any word but the first is refused at that #, whatever is between the words" {
+  words = "B0 -> [ D*- -> [ anti-D0 -> K+ pi- ] pi- ] π⁺ -211".words().list()
+  heading = each("", "#run 7\n\n  #B0 -> #pi0\n")
+  gap = each(" ", "\t", "\n", "\r\n  ", " # was #pi0\n", " #\n#\r\n")
+  at = each(1..words.size)
+
+  before = "{heading}{words[..at].join(gap)}{gap}"
+  text = "{before}#{words[at..].join(gap)}"
+  place = scan.position(text, before.size)
+  expected = "{place.line}:{place.column}: {unspaced_comment}"
+  expect refusal_by(() => { _ = parse_event(text) }) == expected
+  expect refusal_by(() => { _ = parse_pattern(text) }) == expected
+  expect parse_event("{heading}{words.join(gap)}{gap}") == parse_event(words.join(" "))
+  expect parse_pattern("{heading}{words.join(gap)}{gap}") == parse_pattern(words.join(" "))
+}
+
+test "after a name has been read, only a space, a tab or a line end lets a # start a comment" {
+  set_time_limit(120s)
+  expect every_char().filter(c => not daughter_counts("A->b #{c}c").is_empty()) == ['\t', '\n', ' ']
+}
+
 test "an event can be very deep" {
   depth = 100_000
   event = parse_event("e- -> {"[e- -> ".repeat(depth)}e-{"]".repeat(depth)}")
@@ -243,13 +264,21 @@ fn words_of(text: Str) -> List<Text> {
   spaced.words().map(word => "{word}")
 }
 
-// Returns the words before a line's comment, or none if it can't be split for certain.
-fn model_words(line: Str) -> List<Text>? {
-  if line.trim_end().has('\r') { return none }
-  (code, comment) = line.cut('#')
-  words = words_of(code)
-  ends_in_name = words.last() is some(last) and code.ends_with(last) and not marks.has(last)
-  if comment is not none and ends_in_name { none } else { words }
+// Returns the words that aren't in comments, or none if the text can't be split for certain.
+fn model_words(text: Str) -> List<Text>? {
+  if text.trim_end().replace("\r\n", "\n").has('\r') { return none }
+
+  var words = List<Text>()
+  for line in text.split('\n') {
+    (code, after_hash) = line.cut('#')
+    words.append(words_of(code))
+    comment = after_hash else continue
+    last = words.last() else continue
+    if code.ends_with(last) and not marks.has(last) { return none }
+    if comment != "" and not [" ", "\t", "\r"].any(gap => comment.starts_with(gap)) { return none }
+  }
+
+  words
 }
 
 fn is_name(word: Str) -> Bool { word.bytes.any(byte => byte.is_letter() or byte.is_digit()) }
@@ -307,7 +336,7 @@ fn check_line(line: Str) {
   expect (line, pattern_words(line)) == (line, if is_pattern { words } else { none })
 }
 
-const pieces: List<Text> = ["a", "-", " ", "->", "[b->", "[", "]", "...", "#", "\r"]
+const pieces: List<Text> = ["a", "-", " ", "->", "[b->", "[", "]", "...", "#", "\r", "\n"]
 
 fn check_every_ending(start: Str, max_pieces: Size) {
   check_line(start)
