@@ -15,9 +15,6 @@
 - **Should a name that is in no event be reported?** We say nothing, since a rare particle may
   really be absent. So a slip that makes another valid name gives a count of 0, as `D0->K-pi+` does,
   or `K−` with a typeset minus. The alternative is a warning on standard error.
-- **Should a comment need a space after its `#`?** We say no, in patterns as in files. So ROOT's
-  way of writing Greek letters starts a comment, and `D0 -> K- #pi+` is read as `D0 -> K-`. The
-  alternative is to refuse it, along with comments such as `#run 7`.
 
 ## Rules that must always hold
 1. Every real match is found, whatever order the event or the pattern lists its daughters in.
@@ -27,6 +24,8 @@
 4. No particle fills two places in one match.
 5. Conjugation swaps every particle at every depth as my table says, and changes nothing else.
 6. I never get counts from a file that was only partly understood.
+7. Once a pattern or an event has begun, a particle that I write with a leading `#` is never
+   silently dropped.
 
 ## Other rules
 - A pattern's daughters are direct daughters. An intermediate resonance is never skipped.
@@ -37,10 +36,11 @@
 - `--conjugate` applies to every pattern of the run.
 - The table may repeat a pair, but not give a particle two antiparticles.
 - A `#` straight after a name is refused, so that a printed match isn't misread as a bare name.
+  Whatever follows that `#`, the message says that a comment needs a space first.
 - Private-use and unassigned characters count as invisible, so a name can't have them.
 - Whatever else some programs end a line with is refused as a bare CR is, even in a comment: NUL,
   VT, FF, FS, GS, RS, U+0085, U+2028 and U+2029. A CR or an FF is let through if only spaces follow
-  it.
+  it. Straight after a comment's `#`, such a CR counts as the end of the line, and an FF doesn't.
 - A pattern may run over several lines, and so may the one event that `parse_event` is given.
 - Matches are printed by event, then by pattern, then by top particle. Those from before a bad event
   have already been printed when the run stops.

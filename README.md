@@ -44,8 +44,13 @@ prints no counts. A wrong option or a file that can't be read exits with 2.
 
 An event file has one event on each line, written like a pattern without `...`. The table of
 antiparticles has a pair on each line, such as `pi+ pi-`, or `pi0 pi0` for a particle that is its
-own. It has to list every particle in the patterns. In both files, `#` begins a comment, and
-lines end with LF or CR LF. A file with a bare CR between its lines is refused.
+own. It has to list every particle in the patterns. In both files, lines end with LF or CR LF. A
+file with a bare CR between its lines is refused.
+
+A comment runs from `#` to the end of its line. Once a pattern, an event or a pair has begun, the
+`#` needs a space, a tab or the end of the line after it, so `J/psi -> mu+ mu- #gamma` is refused.
+Before anything has begun, any `#` starts a comment, as in `#run 7`. **So a line that begins
+`#Upsilon(4S)` is skipped too.**
 
 Names are compared exactly. A name needs a letter or a digit, and can't contain spaces, control or
 invisible characters, `[`, `]`, `#`, `->`, `...`, or a typeset arrow or ellipsis such as `→` or `…`.

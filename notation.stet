@@ -14,14 +14,18 @@ const ellipsis = "..."
 // Patterns are read and matched by recursion, which has to fit on the stack.
 pub const max_pattern_depth = 1000
 
+// Returns a scanner at the first token, before which any # starts a comment. It has no comment
+// syntax of its own, so a later # is only passed by this module's `skip_to_token`.
+//
 // Fails if the text has a foreign line end, since that would let a comment swallow the lines after
 // it, or join two events into one.
 fn new_scanner(text: Str) -> Scanner {
-  input = scan.new(text, scan.Comments { line: "#" })
+  var input = scan.new(text)
   if find_foreign_line_end(text.trim_end()) is some(at) {
     fail input.error_at(at, "a line has to end with LF or CR LF")
   }
 
+  while input.skip_to_token() == '#' { _ = input.eat_until('\n') }
   input
 }
 
@@ -42,8 +46,38 @@ fn find_foreign_line_end(text: Str) -> Size? {
 
 // Returns whether a line has nothing but spaces and a comment.
 pub fn is_blank(line: Str) -> Bool {
-  var input = new_scanner(line) catch _ { return false }
-  input.skip_to_token() is none
+  input = new_scanner(line) catch _ { return false }
+  input.is_at_end()
+}
+
+// Skips spaces and comments, and returns the next byte. Physicists write Greek letters as `#gamma`,
+// so taking that for a comment would silently drop a particle.
+fn skip_to_token(edit input: Scanner) -> u8? {
+  while input.skip_to_token() == '#' {
+    // `new_scanner` has refused any CR that isn't at the end of a line.
+    if input.rest.get(1) is some(next) and next is not ' ' | '\t' | '\r' | '\n' {
+      fail input.error("a name can't have a #, and a comment needs a space after it")
+    }
+
+    _ = input.eat_until('\n')
+  }
+
+  input.peek_byte()
+}
+
+fn eat_token(edit input: Scanner, token: Str) -> Bool {
+  _ = skip_to_token(edit input)
+  input.eat(token)
+}
+
+fn expect_token(edit input: Scanner, token: Str) {
+  _ = skip_to_token(edit input)
+  input.expect_token(token)
+}
+
+fn expect_end(edit input: Scanner) {
+  _ = skip_to_token(edit input)
+  input.expect_end()
 }
 
 // What can't be seen is refused, since a name with it would silently match nothing.
@@ -65,7 +99,7 @@ fn is_at(input: Scanner, token: Str) -> Bool {
 }
 
 fn read_name(edit input: Scanner) -> Str {
-  _ = input.skip_to_token()
+  _ = skip_to_token(edit input)
   start = input.offset()
   while input.peek() is some(c) and is_name_char(c) {
     if is_at(input, arrow) or is_at(input, ellipsis) { break }
@@ -96,44 +130,44 @@ fn read_name(edit input: Scanner) -> Str {
 pub fn parse_event(text: Str) -> Event fails scan.ParseError {
   var input = new_scanner(text)
   var event = Event.new(read_name(edit input))
-  if input.skip_to_token() is none { return event }
-  input.expect_token(arrow)
+  if skip_to_token(edit input) is none { return event }
+  expect_token(edit input, arrow)
 
   // The particles whose brackets are open. A list in place of recursion allows any depth.
   var open = List<ParticleId>()
   loop {
-    has_decay = input.eat_token("[")
+    has_decay = eat_token(edit input, "[")
     id = event.add_daughter(open.last() else decays.root, read_name(edit input))
     if has_decay {
-      input.expect_token(arrow)
+      expect_token(edit input, arrow)
       open.push(id)
       continue
     }
 
     while is_at_decay_end(edit input) {
       if open.pop() is none {
-        input.expect_end()
+        expect_end(edit input)
         return event
       }
 
-      input.expect_token("]")
+      expect_token(edit input, "]")
     }
   }
 }
 
-fn is_at_decay_end(edit input: Scanner) -> Bool { input.skip_to_token() is none | some(']') }
+fn is_at_decay_end(edit input: Scanner) -> Bool { skip_to_token(edit input) is none | some(']') }
 
 // Reads a pattern. It's written like an event, but a list of daughters may end with `...`.
 pub fn parse_pattern(text: Str) -> Pattern fails scan.ParseError {
   var input = new_scanner(text)
   name = read_name(edit input)
-  if input.skip_to_token() is none { return Pattern { name } }
+  if skip_to_token(edit input) is none { return Pattern { name } }
 
   pattern = read_decay(edit input, name) catch TooDeep(_) {
     fail input.error("decays are nested more than {max_pattern_depth} deep")
   }
 
-  input.expect_end()
+  expect_end(edit input)
   pattern
 }
 
@@ -141,18 +175,18 @@ pub fn parse_pattern(text: Str) -> Pattern fails scan.ParseError {
 fn read_decay(edit input: Scanner, name: Str) -> Pattern {
   max_depth max_pattern_depth
 
-  input.expect_token(arrow)
+  expect_token(edit input, arrow)
   var daughters = List<Pattern>()
   loop {
-    if input.eat_token("[") {
+    if eat_token(edit input, "[") {
       daughter_name = read_name(edit input)
       daughters.push(read_decay(edit input, daughter_name))
-      input.expect_token("]")
+      expect_token(edit input, "]")
     } else {
       daughters.push(Pattern { name: read_name(edit input) })
     }
 
-    allows_extras = input.eat_token(ellipsis)
+    allows_extras = eat_token(edit input, ellipsis)
     if allows_extras or is_at_decay_end(edit input) {
       return Pattern { name, daughters, allows_extras }
     }
@@ -200,6 +234,6 @@ fn read_pair(edit table: Table, line: Str) {
   var input = new_scanner(line)
   first = read_name(edit input)
   second = read_name(edit input)
-  input.expect_end()
+  expect_end(edit input)
   table.pair(first, second) catch e { fail input.error_at(0, e.text()) }
 }
