@@ -1,17 +1,6 @@
 # Notes
 
 ## Open questions
-- **When are two matches the same physical match?** We say: when they hold the same particles of
-  the event. So one decay can still hold several matches, if the pattern picks out only part of it.
-  `B0 -> pi+ ...` has two in a B0 with two pi+. `K_S0 -> pi0 [pi0 -> gamma gamma]` has two if both
-  pi0 decay that way, since the photons differ. Dropping one would lose a real match, so both are
-  reported, and the counts also give the number of decays, in which each parent counts once.
-- **What is the conjugate of a particle that the table leaves out?** We refuse to conjugate the
-  pattern. Guessing that it's its own antiparticle would silently lose matches.
-- **Does a last line with no line end mean that the file was cut short?** We say no, and read it,
-  since files written by hand often end that way. So a file that was cut where its last line still
-  makes sense is counted as it stands, and `D0 -> K- pi+ pi0`, cut before the pi0, is a false match
-  for `D0 -> K- pi+`. The layout has no end mark to show the cut.
 - **Should a name that is in no event be reported?** We say nothing, since a rare particle may
   really be absent. So a slip that makes another valid name gives a count of 0, as `D0->K-pi+` does,
   or `K−` with a typeset minus. The alternative is a warning on standard error.
@@ -33,7 +22,8 @@
   particle doesn't decay.
 - Patterns are counted separately, so the same particles can count under two of them. Two matches
   may share some particles.
-- `--conjugate` applies to every pattern of the run.
+- `--conjugate` applies to every pattern of the run. A pattern with a particle that the table leaves
+  out is refused, since guessing that it's its own antiparticle would silently lose matches.
 - The table may repeat a pair, but not give a particle two antiparticles.
 - A `#` straight after a name is refused, so that a printed match isn't misread as a bare name.
   Whatever follows that `#`, the message says that a comment needs a space first.

@@ -30,6 +30,10 @@ the events from standard input.
 | decays | the particles at the top of a match, once each, however many matches they hold |
 | events | the events with at least one match |
 
+**Take a rate from the decays column.** A match is a set of particles, and one decay can hold
+several. `K_S0 -> pi0 [pi0 -> gamma gamma]` has two matches in one decay if both pi0 decay that way,
+one for each pair of photons. Likewise `B0 -> pi+ ...` has two in a B0 with two pi+.
+
 A mistake in a pattern, the table or an event stops the run with exit code 1, says where it is, and
 prints no counts. A wrong option or a file that can't be read exits with 2.
 
@@ -46,6 +50,10 @@ An event file has one event on each line, written like a pattern without `...`. 
 antiparticles has a pair on each line, such as `pi+ pi-`, or `pi0 pi0` for a particle that is its
 own. It has to list every particle in the patterns. In both files, lines end with LF or CR LF. A
 file with a bare CR between its lines is refused.
+
+A last line with no line end is read as it stands. **So a file that was cut short there may pass for
+a whole one, and give a false match:** `D0 -> K- pi+ pi0`, cut before the pi0, counts as
+`D0 -> K- pi+`.
 
 A comment runs from `#` to the end of its line. Once a pattern, an event or a pair has begun, the
 `#` needs a space, a tab or the end of the line after it, so `J/psi -> mu+ mu- #gamma` is refused.

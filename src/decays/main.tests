@@ -51,6 +51,20 @@ test "--counts leaves out the matches, and conjugates are only found on request"
   })
 }
 
+test "one decay can hold two matches, and counts once in the decays column" with scenarios {
+  input = "K_S0 -> [pi0 -> gamma gamma] [pi0 -> gamma gamma]\n"
+  expected = """
+    events read: 1
+    matches  conjugates  decays  events  pattern
+          2           0       1       1  1: K_S0 -> pi0 [pi0 -> gamma gamma]
+
+    """
+  with_tool(() => {
+    expect run_command("--counts - 'K_S0 -> pi0 [pi0 -> gamma gamma]'", input: input)
+      == CommandResult { stdout: expected }
+  })
+}
+
 test "an empty file has counts of zero" with scenarios {
   expected = """
     events read: 0
