@@ -1,9 +1,7 @@
 # Notes
 
 ## Open questions
-- **Should a name that is in no event be reported?** We say nothing, since a rare particle may
-  really be absent. So a slip that makes another valid name gives a count of 0, as `D0->K-pi+` does,
-  or `K−` with a typeset minus. The alternative is a warning on standard error.
+None.
 
 ## Rules that must always hold
 1. Every real match is found, whatever order the event or the pattern lists its daughters in.
@@ -15,6 +13,8 @@
 6. I never get counts from a file that was only partly understood.
 7. Once a pattern or an event has begun, a particle that I write with a leading `#` is never
    silently dropped.
+8. I'm warned of just those names that no event has, and a warning never changes a match, a count or
+   the exit code.
 
 ## Other rules
 - A pattern's daughters are direct daughters. An intermediate resonance is never skipped.
