@@ -1,0 +1,86 @@
+// Finds the names in patterns that no event has, since a slip in one looks like a count of 0.
+import decays { Event, Pattern, Table }
+
+// It only keeps the names that it's waiting for, so it doesn't grow with the file.
+pub type Watchlist {
+  pub readonly patterns: List<Pattern>,
+  pub readonly table: Table?,
+  unseen: Set<Text>,
+}
+
+pub spec fn pattern_has(pattern: Pattern, name: Str) -> Bool {
+  pattern.name == name or any daughter in pattern.daughters { pattern_has(daughter, name) }
+}
+
+// Whether the event has this particle, or its antiparticle if there's a table.
+pub spec fn event_has(event: Event, name: Str, table: Table?) -> Bool {
+  any particle in event.particles {
+    particle.name == name or (table is some(pairs) and pairs.partners.get(name) == particle.name)
+  }
+}
+
+// Adds a pattern's names in the order that they're written.
+fn add_names(edit names: Set<Text>, pattern: Pattern) {
+  claim every name: Text {
+    names.has(name) == ((old names).has(name) or pattern_has(pattern, name))
+  }
+
+  names.add(pattern.name)
+  for daughter in pattern.daughters { add_names(edit names, daughter) }
+}
+
+// Returns the antiparticle if there's one in the table, and otherwise the name itself.
+fn stand_in(name: Str, table: Table?) -> Text {
+  pairs = table else return name
+  pairs.partners.get(name) else name
+}
+
+// Whether neither this name nor its stand-in has been crossed off.
+fn Watchlist.awaits(self, name: Str) -> Bool {
+  @unseen.has(name) and @unseen.has(stand_in(name, @table))
+}
+
+pub fn Watchlist.new(take patterns: List<Pattern>, take table: Table?) -> Watchlist {
+  claim result.patterns == old patterns and identical(result.table, old table)
+  claim every pattern in result.patterns {
+    every name: Text {
+      if pattern_has(pattern, name) { result.awaits(name) }
+    }
+  }
+
+  var names = Set<Text>()
+  for at, pattern in patterns {
+    invariant every done in patterns[..at] {
+      every name: Text {
+        if pattern_has(done, name) { names.has(name) }
+      }
+    }
+
+    add_names(edit names, pattern)
+  }
+
+  unseen = names.union(Set.of(names.keys().map(name => stand_in(name, table))))
+  Watchlist { patterns, table, unseen }
+}
+
+pub fn Watchlist.cross_off(edit self, event: Event) {
+  claim @patterns == old @patterns and identical(@table, old @table)
+  claim every name: Text {
+    @awaits(name) == ((old self).awaits(name) and not event_has(event, name, @table))
+  }
+
+  for particle in event.particles { _ = @unseen.swap_remove(particle.name) }
+}
+
+// Returns one pattern's names that no event has had, in the order that they're written.
+pub fn Watchlist.missing(self, index: Size) -> List<Text> {
+  require index < @patterns.size
+  claim result.all_distinct(name => name)
+  claim every name: Text {
+    result.has(name) == (pattern_has(@patterns[index], name) and @awaits(name))
+  }
+
+  var names = Set<Text>()
+  add_names(edit names, @patterns[index])
+  names.keys().filter(name => @awaits(name))
+}
