@@ -37,6 +37,17 @@ one for each pair of photons. Likewise `B0 -> pi+ ...` has two in a B0 with two 
 A mistake in a pattern, the table or an event stops the run with exit code 1, says where it is, and
 prints no counts. A wrong option or a file that can't be read exits with 2.
 
+A slip can make another valid name, as in `D0->K-pi+`, and then it counts 0. So after the counts,
+even with `--counts`, standard error gets a line for each name in a pattern that no event has at any
+depth:
+
+    decays: warning: pattern 1: K-pi+ is in no event
+
+They go by pattern, and then in the order that the names are written, once for each pattern. With
+`--conjugate`, a name is only missing if its antiparticle is too. Words in comments aren't in an
+event. A rare particle may really be absent, so the exit code stays 0. A run that prints no counts
+gives no warnings.
+
 ## Notation
 
 | Pattern | Matches, at any depth of an event |

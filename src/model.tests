@@ -95,6 +95,18 @@ pub fn expected_counts(pattern: [Node], events: [List<Node>], wants_conjugate: B
   }
 }
 
+pub fn missing_names(pattern: [Node], events: [List<Node>], wants_conjugate: Bool) -> List<Text> {
+  present = events.flat_map(event => event.map(node => node.species))
+  var missing = List<Text>()
+  for node in pattern {
+    if present.has(node.species) { continue }
+    if wants_conjugate and present.has(opposite(node.species)) { continue }
+    missing.push_unique(node.species.text)
+  }
+
+  missing
+}
+
 pub const table_text = "a+ a-\nn n"
 
 // Returns how many matches there are.

@@ -22,3 +22,21 @@ echo 'D+ ->' | "$PROGRAM" - D+ > out 2> err || code=$?
 [ "$code" = 1 ]
 [ ! -s out ]
 grep -qF "1:6: expected a particle's name" err
+
+# A warning comes after the counts, even when both go to one place.
+"$PROGRAM" events B0 > out 2>&1
+diff - out <<'END'
+events read: 3
+matches  conjugates  decays  events  pattern
+      0           0       0       0  1: B0
+decays: warning: pattern 1: B0 is in no event
+END
+
+# A warning that can't be written doesn't change the exit code.
+"$PROGRAM" events B0 > out 2> /dev/full
+
+# Counts that can't be written get no warning.
+code=0
+"$PROGRAM" events B0 > /dev/full 2> err || code=$?
+[ "$code" != 0 ]
+[ "$(grep -c warning err)" = 0 ]

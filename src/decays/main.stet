@@ -5,6 +5,7 @@ import io
 import system
 import unicode
 import decays/notation
+import ./watchlists { Watchlist }
 
 // Finds decay patterns, such as 'D*+ -> [D0 -> K- pi+ ...] pi+', in a file that has one event on
 // each line. `...` allows extra daughters.
@@ -25,11 +26,15 @@ Options is cli.Cli {
 claim before summary(_, _) {
   io.Reader.each_line returned _
     and read_event never failed
+    and read_table never failed
     and read_queries returned _
     and notation.parse_pattern never failed
     and notation.parse_table never failed
     and Search.with_conjugate never failed
 }
+
+// A run that prints no counts gives no warnings.
+claim before warn_of_missing_names(_) { summary called and io.with_stdout returned _ }
 
 // A mistake in a pattern, the table or an event.
 type BadInput { message: Text }
@@ -58,10 +63,9 @@ fn new_search(text: Str, table: Table?) -> Search {
   if table is some(pairs) { Search.with_conjugate(pattern, pairs) } else { Search.new(pattern) }
 }
 
-fn read_queries(options: Options) -> List<Query> {
-  table = options.conjugate.map(file => read_table(file))
+fn read_queries(patterns: [Text], table: Table?) -> List<Query> {
   var queries = List<Query>()
-  for index, text in options.patterns {
+  for index, text in patterns {
     search = new_search(text, table) catch e {
       fail BadInput { message: "pattern {index + 1}: {e}" }
     }
@@ -99,14 +103,18 @@ fn summary(event_count: Int, queries: [Query]) -> Text {
   "events read: {event_count}\n{unicode.format_table(rows, [:right, :right, :right, :right, :left])}"
 }
 
-fn run(options: Options, print: fn([u8]) fails io.Error) {
+// Prints the matches and the counts, and returns what's left to warn of.
+fn run(options: Options, print: fn([u8]) fails io.Error) -> Watchlist {
   claim if succeeds { summary called }
 
-  var queries = read_queries(options), line_number = 0, event_count = 0
+  table = options.conjugate.map(file => read_table(file))
+  var queries = read_queries(options.patterns, table), line_number = 0, event_count = 0
+  var watchlist = Watchlist.new(queries.map(query => query.search.pattern), table)
   io.reader_or_stdin(options.events.path()).each_line(line => {
     line_number += 1
     event = read_event(line, options.events.text(), line_number) else return
     event_count += 1
+    watchlist.cross_off(event)
     for index, edit query in queries {
       matches = query.counts.find_and_add(query.search, event)
       if options.counts { continue }
@@ -120,16 +128,29 @@ fn run(options: Options, print: fn([u8]) fails io.Error) {
   })
 
   print(summary(event_count, queries))
+  watchlist
+}
+
+fn warn_of_missing_names(watchlist: Watchlist) {
+  for index in 0..watchlist.patterns.size {
+    for name in watchlist.missing(index) {
+      Log.line(system.unquoted_line("decays: warning: pattern {index + 1}: {name} is in no event"))
+    }
+  }
 }
 
 fn main() -> u8 {
+  claim if warn_of_missing_names called { result == 0 }
+
   options = cli.read<Options>("decays") catch e { return cli.report(e) }
-  io.with_stdout(print => run(options, print)) catch e {
+  var watchlist = Watchlist.new([], none)
+  io.with_stdout(print => { watchlist = run(options, print) }) catch e {
     return match e {
       BadInput(bad) => io.report(1, "decays: {system.unquoted_line(bad.message)}")
       io.Error(reason) => io.report(2, "decays: {reason}")
     }
   }
 
+  warn_of_missing_names(watchlist)
   0
 }

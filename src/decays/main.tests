@@ -18,6 +18,10 @@ fn refusal(message: Str, exit_code: u8 = 1) -> CommandResult {
   CommandResult { exit_code, stderr: "decays: {message}\n" }
 }
 
+fn warnings(pattern_number: Int, names: [Text]) -> Text {
+  names.map(name => "decays: warning: pattern {pattern_number}: {name} is in no event\n").join("")
+}
+
 test "matches are printed, and then counts" with scenarios {
   expected = """
     line 2, pattern 1: D*+#1 -> [D0#2 -> K-#3 pi+#4] pi+#5
@@ -73,7 +77,57 @@ test "an empty file has counts of zero" with scenarios {
 
     """
   with_tool(() => {
-    expect run_command("- Z") == CommandResult { stdout: expected }
+    expect run_command("- Z") == CommandResult { stdout: expected, stderr: warnings(1, ["Z"]) }
+  })
+}
+
+// Returns each pattern's four counts, from a run that has to have succeeded.
+fn counts_in(outcome: CommandResult) -> List<Text> {
+  expect outcome.exit_code == 0
+  (_, rows) = outcome.stdout.cut_text("events  pattern\n")
+  (rows else "").lines().map(row => row.words().list()[..4].join(" "))
+}
+
+test "names that are in no event are warned of by pattern, as they're written, once each"
+    with scenarios {
+  patterns = "'D0->K-pi+' 'D0 -> K- pi+' 'K_S0 -> pi0 [pi0 -> gamma gamma]' 'D0 -> pi0 ...'"
+  with_tool(() => {
+    outcome = run_command("--counts - {patterns}", input: "D0 -> K- pi+ # no pi0\n")
+    expect counts_in(outcome) == ["0 0 0 0", "1 0 1 1", "0 0 0 0", "0 0 0 0"]
+    expect outcome.stderr
+      == warnings(1, ["K-pi+"]) + warnings(3, ["K_S0", "pi0", "gamma"]) + warnings(4, ["pi0"])
+  })
+}
+
+test "with --conjugate, a name is only missing if its antiparticle is too" with scenarios {
+  input = "B0 -> [anti-D0 -> K+ pi-] pi0\n"
+  patterns = "'D0 -> K- pi+' 'D0 -> K- mu+ ...'"
+  with_tool(() => {
+    both = run_command("-c table - {patterns}", input: input)
+    expect counts_in(both) == ["1 1 1 1", "0 0 0 0"]
+    expect both.stderr == "decays: warning: pattern 2: mu+ is in no event\n"
+
+    plain = run_command("- {patterns}", input: input)
+    expect counts_in(plain) == ["0 0 0 0", "0 0 0 0"]
+    expect plain.stderr == warnings(1, ["D0", "K-", "pi+"]) + warnings(2, ["D0", "K-", "mu+"])
+  })
+}
+
+test "a pattern's names needn't be in the same event, and an empty file has none" with scenarios {
+  with_tool(() => {
+    apart = run_command("- 'D0 -> pi0 pi0'", input: "D0 -> K- pi+\npi0\n")
+    expect counts_in(apart) == ["0 0 0 0"] and apart.stderr == ""
+
+    empty = run_command("- 'D0 -> pi0 pi0'")
+    expect counts_in(empty) == ["0 0 0 0"] and empty.stdout.starts_with("events read: 0\n")
+    expect empty.stderr == warnings(1, ["D0", "pi0"])
+  })
+}
+
+test "a warning gives the name just as the pattern has it" with scenarios {
+  name: Text = each("K−", "π⁺", `\bar{K}`, `{"K"}`, "K".repeat(5000))
+  with_tool(() => {
+    expect run_command("events '{name}'").stderr == warnings(1, [name])
   })
 }
 
@@ -239,5 +293,30 @@ test "the counts of a whole file agree with the model" (seed: u64, wants_conjuga
     expect brief.stdout.lines().map(line => line.words().list().join(" ")) == expected
     expect full.stdout.ends_with(brief.stdout)
     expect full.stdout.lines().size == match_count + expected.size
+  })
+}
+
+test "the warnings for a whole file agree with the model" (seed: u64, wants_conjugate: Bool)
+    with scenarios {
+  // With few events, and patterns that aren't taken from them, a name is often missing.
+  var rng = random.new(seed)
+  trees = List.filled_by(rng.below(3), _ => model.random_event(edit rng))
+  wanted = List.filled_by(3, _ => model.random_event(edit rng))
+  input = random_layout(trees.map(tree => model.written(tree)), edit rng)
+  options = "{if wants_conjugate { "-c table" } else { "" }} {each("", "--counts")}"
+  patterns = wanted.map(pattern => "'{model.written(pattern)}'").join(" ")
+
+  var expected_warnings = "", expected_counts = List<Text>()
+  for index, pattern in wanted {
+    expected_warnings.add(warnings(index + 1, model.missing_names(pattern, trees, wants_conjugate)))
+    Counts { matches, conjugates, decays, events } =
+      model.expected_counts(pattern, trees, wants_conjugate)
+    expected_counts.push("{matches} {conjugates} {decays} {events}")
+  }
+
+  with_tool(() => {
+    write_file("table", model.table_text)
+    outcome = run_command("{options} - {patterns}", input: input)
+    expect counts_in(outcome) == expected_counts and outcome.stderr == expected_warnings
   })
 }
