@@ -121,6 +121,10 @@ Proved of the library, for every event, pattern and table, whenever the call ret
 Proved of the command:
 - It only writes up its counts once the event file has been read to the end, with no failed read,
   and with no line, pattern or table refused.
+- Its list of a pattern's missing names has just those that are in none of the events that the list
+  was given, once each. With a table, an event that has the antiparticle counts too.
+- It only goes on to the warnings once it has written up the counts with no failed write, and then
+  its exit code is 0.
 
 Where the proofs stop:
 - "Fits" means `fits` in src/placements.stet, which is short enough to read. That it means what the
@@ -137,13 +141,13 @@ Only tested:
 - Reading the notation. The readers of events, patterns and tables are compared with a separate
   model on every short text made of the notation's pieces, and the first two also on realistic lines
   with any part cut out or replaced. Whatever they accept has to keep every word. Every Unicode
-  character is tried in a name. Other line ends than LF and CR, and typeset marks, are tried by
-  example.
+  character is tried in a name and after a `#`. Other line ends than LF and CR, and typeset marks,
+  are tried by example.
 - The order of the matches and of their particles. The search and its counts are compared with a
   brute-force model on all small trees of two charged species below a neutral root, and on 3,000
   larger ones with shuffled daughters.
-- That the command gives every line to every pattern, and prints what it found. Its counts are
-  compared with that model's on generated files. The printed matches, the messages and the exit
-  codes are tried by example.
+- That the command gives every line to every pattern and to the list of missing names, and prints
+  what it found, in order. Its counts and warnings are compared with that model's on generated
+  files. The printed matches, the other messages and the exit codes are tried by example.
 - That the search drops dead ends early, and only looks into a daughter for a place that it can
   have. Both only affect its speed.
