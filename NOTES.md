@@ -4,10 +4,11 @@
 None.
 
 ## Rules that must always hold
-1. Every real match is found, whatever order the event or the pattern lists its daughters in.
+1. Every real match is found, however its particles are reached, and whatever order the event or the
+   pattern lists its daughters in.
 2. Every match that I'm given really fits my pattern, or its conjugate if I asked for that.
-3. The same particles are never counted twice, whether by swapping identical daughters or by
-   conjugating a pattern that is its own mirror image.
+3. The same particles are never counted twice, whether by swapping identical daughters, by reaching
+   them in another way, or by conjugating a pattern that is its own mirror image.
 4. No particle fills two places in one match.
 5. Conjugation swaps every particle at every depth as my table says, and changes nothing else.
 6. I never get counts from a file that was only partly understood.
@@ -15,9 +16,13 @@ None.
    silently dropped.
 8. I'm warned of just those names that no event has, and a warning never changes a match, a count or
    the exit code.
+9. No daughter of a matched decay lies below another, and the decay leaves nothing over but the
+   extras that I allowed.
+10. No two matches of a declared decay differ only in their top particle.
 
 ## Other rules
-- A pattern's daughters are direct daughters. An intermediate resonance is never skipped.
+- A `--stable` value is a name and nothing else, so one with a space or a comment is refused. The
+  table is checked first, then those values, and then the patterns.
 - A decay names at least one daughter, so `K+ -> ...` is refused. There's no way to ask that a
   particle doesn't decay.
 - Patterns are counted separately, so the same particles can count under two of them. Two matches
