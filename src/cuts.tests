@@ -1,0 +1,49 @@
+// Makes a tree from each node's depth, which is a digit.
+fn tree_of(depths: Str, names: Str, may_leave: Str) -> List<Node> {
+  List.filled_by(depths.size, at => {
+    later = depths.bytes[at + 1..]
+    Node {
+      parent: depths.bytes[..at].find_last_where(depth => depth < depths[at]) else 0,
+      end: at + 1 + (later.find_where(depth => depth <= depths[at]) else later.size),
+      may_leave: may_leave.has(names[at]),
+    }
+  })
+}
+
+// Each node and each place is a letter.
+fn cuts_of(depths: Str, names: Str, wanted: Str, may_leave: Str = "") -> List<List<Size>> {
+  places = wanted.bytes.map(place => names.bytes.map(name => name == place))
+  family = find(tree_of(depths, names, may_leave), places) else return []
+  families.list_all(family).sorted()
+}
+
+test "a cut has a node for each place, at any depth" {
+  expect cuts_of("01221", "Xrabc", each("abc", "cba")) == [[2, 3, 4]]
+  expect cuts_of("01221", "Xrabc", "rc") == [[1, 4]]
+  expect cuts_of("0123", "aaaa", "a") == [[1], [2], [3]]
+  expect cuts_of("0", "a", "a").is_empty()
+}
+
+test "no pick is below another" {
+  expect cuts_of("01221", "Xraba", "ra", may_leave: "rab") == [[1, 4]]
+}
+
+test "what's left over is judged as a whole, and not by what's below it" {
+  expect cuts_of("01122", "XKpgg", "K", may_leave: "p") == [[1]]
+  expect cuts_of("01122", "XKpgg", "K", may_leave: "g").is_empty()
+  expect cuts_of("01221", "XpggK", "K", may_leave: "g").is_empty()
+  expect cuts_of("01221", "XpggK", "Kg", may_leave: "g") == [[2, 4], [3, 4]]
+}
+
+test "resonances that are alike aren't tried in every combination" {
+  depths = "0{"122".repeat(60)}"
+  names = "X{"rab".repeat(60)}"
+  expect cuts_of(depths, names, "ab".repeat(60)).size == 1
+  expect cuts_of(depths, names, "a{"ab".repeat(30)}", may_leave: "r").is_empty()
+  expect cuts_of(depths, names, "a{"ra".repeat(30)}", may_leave: "rab").is_empty()
+}
+
+test "places that all differ aren't tried in every combination" {
+  names = "abcdefghijklmnopqrstuvwxyzABCDEFGHIJKLMNOPQRSTUVW"
+  expect cuts_of("0{"1".repeat(names.size)}", "X{names}", names, may_leave: names).size == 1
+}
