@@ -10,6 +10,9 @@ import ./src/events
 import ./src/patterns
 import ./src/placements
 import ./src/searches
+import ./src/stops
+
+pub type Stops = stops.Stops
 
 pub type Event = events.Event
 pub type Particle = events.Particle

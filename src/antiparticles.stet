@@ -37,10 +37,23 @@ pub fn Table.pair(edit self, first: Str, second: Str) fails AlreadyPaired {
   @partners[second] = first
 }
 
+// Returns the antiparticles of just these names, so that a search needn't copy the whole table.
+pub fn Table.partners_of(self, names: [Text]) -> Map<Text, Text> {
+  claim every name in names { result.get(name) == @partners.get(name) }
+
+  var partners = Map<Text, Text>()
+  for name in names {
+    if @partners.get(name) is some(partner) { partners[name] = partner }
+  }
+
+  partners
+}
+
 // Whether `mirror` is `pattern` with every name swapped for its partner, and nothing else changed.
 pub spec fn is_conjugate(table: Table, pattern: Pattern, mirror: Pattern) -> Bool {
   table.partners.get(pattern.name) == mirror.name
     and mirror.allows_extras == pattern.allows_extras
+    and mirror.may_pass_through == pattern.may_pass_through
     and mirror.daughters.size == pattern.daughters.size
     and every i, daughter in pattern.daughters {
       is_conjugate(table, daughter, mirror.daughters[i])
@@ -59,7 +72,12 @@ pub fn Table.conjugate(self, pattern: Pattern) -> Pattern fails NotInTable {
   name = @partners.get(pattern.name) else fail NotInTable { name: pattern.name }
   var daughters = List<Pattern>()
   for daughter in pattern.daughters { daughters.push(@conjugate(daughter)) }
-  Pattern { name, daughters, allows_extras: pattern.allows_extras }
+  Pattern {
+    name,
+    daughters,
+    allows_extras: pattern.allows_extras,
+    may_pass_through: pattern.may_pass_through,
+  }
 }
 
 // Conjugating loses nothing, since doing it again gives the pattern back.

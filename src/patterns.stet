@@ -1,18 +1,52 @@
 // A decay to look for.
+import ./stops { Stops }
 
 // The order of the daughters only decides the order in which a match lists its particles.
 pub data Pattern {
   name: Text,
-  daughters: List<Pattern> = [],  // With none, the particle may decay in any way, or not at all.
-  allows_extras: Bool = false,    // Whether this particle may have other daughters as well.
+  daughters: List<Pattern> = [],   // With none, the particle may decay in any way, or not at all.
+  allows_extras: Bool = false,     // Whether this particle may have other daughters as well.
+  may_pass_through: Bool = false,  // Whether the daughters may lie at any depth, as with `=>`.
 }
+
+// Returns whether this decay may pass through a particle with this name.
+pub fn Pattern.may_pass(self, name: Str, stops: Stops) -> Bool {
+  @may_pass_through and not stops.blocks(@name, name)
+}
+
+// Returns whether it takes more than counting a particle's daughters to tell what's left over.
+pub fn Pattern.needs_final_state(self) -> Bool { @may_pass_through and not @daughters.is_empty() }
 
 // Returns whether a particle has the right name and number of daughters. It doesn't look at what
 // those daughters are.
 pub fn Pattern.accepts(self, name: Str, daughter_count: Size) -> Bool {
   if name != @name { return false }
+  if @may_pass_through { return true }
   if @allows_extras or @daughters.is_empty() { return daughter_count >= @daughters.size }
   daughter_count == @daughters.size
+}
+
+pub spec fn Pattern.has_name(self, name: Str) -> Bool {
+  @name == name or any daughter in @daughters { daughter.has_name(name) }
+}
+
+// Returns the names at every depth, once each, in the order that they're written.
+pub fn Pattern.names(self) -> List<Text> {
+  claim result.all_distinct(name => name)
+  claim every name: Text { result.has(name) == @has_name(name) }
+
+  var names = Set<Text>()
+  add_names(edit names, self)
+  names.keys()
+}
+
+fn add_names(edit names: Set<Text>, pattern: Pattern) {
+  claim every name: Text {
+    names.has(name) == ((old names).has(name) or pattern.has_name(name))
+  }
+
+  names.add(pattern.name)
+  for daughter in pattern.daughters { add_names(edit names, daughter) }
 }
 
 test "a particle needs its name, every declared daughter, and no more unless that's allowed" {

@@ -1,7 +1,9 @@
 // Lays a pattern over one particle of an event, in every way that fits.
 import ./assignments { Place }
 import ./events { Event, ParticleId }
+import ./final_states
 import ./patterns { Pattern }
+import ./stops { Stops }
 
 part proofs/placements, proofs/completeness
 
@@ -56,7 +58,7 @@ pub fn Placement.identity(self) -> List<ParticleId> {
 }
 
 // What it means for particles to fit a pattern.
-pub spec fn fits(event: Event, pattern: Pattern, placement: Placement) -> Bool {
+pub spec fn fits(event: Event, stops: Stops, pattern: Pattern, placement: Placement) -> Bool {
   particle = event.particles.get(placement.particle) else return false
   declared = pattern.daughters.size
   particle.name == pattern.name
@@ -64,46 +66,92 @@ pub spec fn fits(event: Event, pattern: Pattern, placement: Placement) -> Bool {
     and placement.daughters.size == declared
     and placement.daughters.all_distinct(daughter => daughter.particle)
     and every i, daughter in placement.daughters {
-      particle.daughters.has(daughter.particle) and fits(event, pattern.daughters[i], daughter)
+      particle.daughters.has(daughter.particle)
+        and fits(event, stops, pattern.daughters[i], daughter)
     }
 }
 
 // Returns one placement for each set of particles that fits with `parent` at the top. They're in
 // order of identity.
-pub fn find_at(event: Event, parent: ParticleId, pattern: Pattern) -> List<Placement> {
+pub fn find_at(
+  event: Event,
+  parent: ParticleId,
+  pattern: Pattern,
+  stops: Stops,
+) -> List<Placement> {
   require parent < event.particles.size
-  claim every found in result { found.particle == parent and fits(event, pattern, found) }
-  claim every real: Placement {
-    if real.particle == parent and fits(event, pattern, real) { includes(result, real) }
+  claim every found in result {
+    found.particle == parent and fits(event, stops, pattern, found)
   }
 
+  claim every real: Placement {
+    if real.particle == parent and fits(event, stops, pattern, real) { includes(result, real) }
+  }
+
+  candidates = find_candidates(event, parent, pattern, stops) else return []
+  found = if pattern.needs_final_state() {
+    fill_from_final_states(event, parent, pattern, stops, candidates)
+  } else {
+    fill_places(event, parent, pattern, stops, candidates)
+  }
+
+  // Places that aren't interchangeable can still trade some particles, as `[a -> b]` and
+  // `[a -> b ...]` can, so the same set may have been reached twice.
+  without_repeats(found)
+}
+
+// Shares out each final state among the places, just as if it were the parent's own daughters.
+fn fill_from_final_states(
+  event: Event,
+  parent: ParticleId,
+  pattern: Pattern,
+  stops: Stops,
+  candidates: [List<ParticleId>],
+) -> List<Placement> {
+  suitable = candidates.map(ids => Set.of(ids))
+  var found = List<Placement>()
+  for state in final_states.list_all(event, parent, pattern, stops, candidates) {
+    narrowed = suitable.map(ids => state.filter(id => ids.has(id)))
+    found.append(fill_places(event, parent, pattern, stops, narrowed))
+  }
+
+  found
+}
+
+// Returns the ways to give each place one of its candidates.
+fn fill_places(
+  event: Event,
+  parent: ParticleId,
+  pattern: Pattern,
+  stops: Stops,
+  candidates: [List<ParticleId>],
+) -> List<Placement> {
   // One daughter can have a great many placements, so only list them for a place that it fills in
   // some match.
-  candidates = find_candidates(event, parent, pattern) else return []
   usable = assignments.usable_candidates(candidates)
 
   var options = List<List<Placement>>()
   for at, wanted in pattern.daughters {
     invariant every i in 0..at {
-      has_every_fit(event, usable[i], pattern.daughters[i], options[i])
+      has_every_fit(event, stops, usable[i], pattern.daughters[i], options[i])
     }
 
     var found = List<Placement>()
-    for daughter in usable[at] { found.append(find_at(event, daughter, wanted)) }
+    for daughter in usable[at] { found.append(find_at(event, daughter, wanted, stops)) }
 
     options.push(found)
   }
 
-  proof options_have_tops_first(event, parent, pattern, options)
+  proof options_have_tops_first(event, stops, parent, pattern, options)
 
   // Each daughter of a real match has its like among the options for its place.
   prove every real: Placement {
-    if real.particle == parent and fits(event, pattern, real) { is_made_of(parent, options, real) }
+    if real.particle == parent and fits(event, stops, pattern, real) {
+      is_made_of(parent, options, real)
+    }
   }
 
-  // Places that aren't interchangeable can still trade some particles, as `[a -> b]` and
-  // `[a -> b ...]` can, so the same set may have been reached twice.
-  without_repeats(combine(parent, options))
+  combine(parent, options)
 }
 
 fn without_repeats(take placements: List<Placement>) -> List<Placement> {
@@ -119,18 +167,30 @@ fn without_repeats(take placements: List<Placement>) -> List<Placement> {
 
 spec fn are_options(
   event: Event,
+  stops: Stops,
   parent: ParticleId,
   wanted: Pattern,
   options: [Placement],
 ) -> Bool {
   parent < event.particles.size and every option in options {
-    event.particles[parent].daughters.has(option.particle) and fits(event, wanted, option)
+    event.particles[parent].daughters.has(option.particle) and fits(event, stops, wanted, option)
   }
 }
 
-// Returns the daughters that suit each of the pattern's places, or none if there's no placement. It
-// doesn't list any placements.
-fn find_candidates(event: Event, parent: ParticleId, pattern: Pattern) -> List<List<ParticleId>>? {
+// Returns whether there's a placement with `parent` at the top. It doesn't list any.
+fn can_place(event: Event, parent: ParticleId, pattern: Pattern, stops: Stops) -> Bool {
+  candidates = find_candidates(event, parent, pattern, stops) else return false
+  not pattern.needs_final_state() or final_states.has_any(event, parent, pattern, stops, candidates)
+}
+
+// Returns the particles that suit each of the pattern's places, or none if there aren't enough to
+// go round. It doesn't list any placements.
+fn find_candidates(
+  event: Event,
+  parent: ParticleId,
+  pattern: Pattern,
+  stops: Stops,
+) -> List<List<ParticleId>>? {
   claim if result is some(candidates) {
     pattern.accepts(event.particles[parent].name, event.particles[parent].daughters.size)
       and candidates.size == pattern.daughters.size
@@ -140,14 +200,14 @@ fn find_candidates(event: Event, parent: ParticleId, pattern: Pattern) -> List<L
   }
 
   claim every real: Placement {
-    if real.particle == parent and fits(event, pattern, real) {
+    if real.particle == parent and fits(event, stops, pattern, real) {
       result is some(candidates) and assignments.is_filling(candidates, tops_of(real.daughters))
     }
   }
 
   particle = event.particles[parent]
   prove every real: Placement {
-    if real.particle == parent and fits(event, pattern, real) {
+    if real.particle == parent and fits(event, stops, pattern, real) {
       pattern.daughters.size <= particle.daughters.size
     }
   } by {
@@ -157,25 +217,32 @@ fn find_candidates(event: Event, parent: ParticleId, pattern: Pattern) -> List<L
   if not pattern.accepts(particle.name, particle.daughters.size) { return none }
   if pattern.daughters.is_empty() { return [] }
 
+  if pattern.may_pass_through {
+    candidates_among(event, final_states.reachable(event, parent, pattern, stops), pattern, stops)
+  } else {
+    candidates_among(event, particle.daughters, pattern, stops)
+  }
+}
+
+fn candidates_among(
+  event: Event,
+  reached: [ParticleId],
+  pattern: Pattern,
+  stops: Stops,
+) -> List<List<ParticleId>>? {
   var candidates = List<List<ParticleId>>()
   for at, wanted in pattern.daughters {
     invariant candidates.size == at
     invariant every i in 0..at {
-      has_every_top(event, particle.daughters, pattern.daughters[i], candidates[i])
+      has_every_top(event, stops, reached, pattern.daughters[i], candidates[i])
     }
 
     var suitable = List<ParticleId>()
-    for daughter in particle.daughters {
-      if find_candidates(event, daughter, wanted) is not none { suitable.push(daughter) }
+    for daughter in reached {
+      if can_place(event, daughter, wanted, stops) { suitable.push(daughter) }
     }
 
     candidates.push(suitable)
-  }
-
-  prove every real: Placement {
-    if real.particle == parent and fits(event, pattern, real) {
-      assignments.is_filling(candidates, tops_of(real.daughters))
-    }
   }
 
   if assignments.can_fill(candidates) { candidates } else { none }

@@ -1,7 +1,8 @@
 import /notation { parse_event, parse_pattern }
 
 fn at_root(pattern: Str, event: Str) -> List<List<ParticleId>> {
-  find_at(parse_event(event), events.root, parse_pattern(pattern)).map(found => found.particles())
+  find_at(parse_event(event), events.root, parse_pattern(pattern), Stops {})
+    .map(found => found.particles())
 }
 
 test "daughters match in any order, and are reported in the pattern's" {

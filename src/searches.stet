@@ -3,8 +3,13 @@ import ./antiparticles { NotInTable, Table }
 import ./events { Event, ParticleId }
 import ./patterns { Pattern }
 import ./placements { Placement }
+import ./stops { Stops }
 
-pub type Search { pub readonly pattern: Pattern, pub readonly conjugate: Pattern? }
+pub type Search {
+  pub readonly pattern: Pattern,
+  pub readonly conjugate: Pattern?,
+  pub readonly stops: Stops,
+}
 
 pub data Match {
   placement: Placement,
@@ -14,7 +19,7 @@ pub data Match {
 pub fn Search.new(take pattern: Pattern) -> Search {
   claim result.pattern == old pattern and result.conjugate is none
 
-  Search { pattern, conjugate: none }
+  Search { pattern, conjugate: none, stops: Stops {} }
 }
 
 // Fails if the table leaves out one of the pattern's particles.
@@ -27,15 +32,16 @@ pub fn Search.with_conjugate(take pattern: Pattern, table: Table) -> Search fail
   }
 
   conjugate = table.conjugate(pattern)
-  Search { pattern, conjugate }
+  stops = Stops { partners: table.partners_of(pattern.names() + conjugate.names()) }
+  Search { pattern, conjugate, stops }
 }
 
 pub spec fn is_real(search: Search, event: Event, found: Match) -> Bool {
   if not found.is_conjugate {
-    return placements.fits(event, search.pattern, found.placement)
+    return placements.fits(event, search.stops, search.pattern, found.placement)
   }
 
-  search.conjugate is some(mirror) and placements.fits(event, mirror, found.placement)
+  search.conjugate is some(mirror) and placements.fits(event, search.stops, mirror, found.placement)
 }
 
 // Whether one of the matches holds the same particles as this placement.
@@ -46,7 +52,8 @@ pub spec fn reports(matches: [Match], placement: Placement) -> Bool {
 // Whether these particles fit the pattern as it's written, in whichever places.
 pub spec fn fits_as_written(search: Search, event: Event, placement: Placement) -> Bool {
   any direct: Placement {
-    placements.fits(event, search.pattern, direct) and placements.is_same_match(placement, direct)
+    placements.fits(event, search.stops, search.pattern, direct)
+      and placements.is_same_match(placement, direct)
   }
 }
 
@@ -77,20 +84,21 @@ pub fn Search.find(self, event: Event) -> List<Match> {
       }
     }
 
-    matches.add_all(placements.find_at(event, parent, @pattern), is_conjugate: false)
+    matches.add_all(placements.find_at(event, parent, @pattern, @stops), is_conjugate: false)
     conjugate = @conjugate else continue
     spec direct = matches
-    mirrored = placements.find_at(event, parent, conjugate)
+    mirrored = placements.find_at(event, parent, conjugate, @stops)
 
     // Particles that also fit as written have this same top, so they were added just above.
     prove every placement in mirrored {
       every real: Placement {
-        if placements.fits(event, @pattern, real) and placements.is_same_match(placement, real) {
+        if placements.fits(event, @stops, @pattern, real)
+            and placements.is_same_match(placement, real) {
           direct.has(placement)
         }
       }
     } by {
-      placements.same_match_has_same_top(event, conjugate, placement, @pattern, real)
+      placements.same_match_has_same_top(event, @stops, conjugate, placement, @pattern, real)
     }
 
     matches.add_all(mirrored, is_conjugate: true)
@@ -114,7 +122,7 @@ pub proof fn no_particle_fills_two_places(
     search.pattern
   }
 
-  placements.fills_at_most_one_place(event, pattern, found.placement, id)
+  placements.fills_at_most_one_place(event, search.stops, pattern, found.placement, id)
 }
 
 // Keeps the first match for each set of particles. It wouldn't be enough to skip a conjugate that

@@ -37,3 +37,18 @@ test "a parent that is its own antiparticle can hold a match each way" {
   expect both_ways("Z -> K+ pi- ...", "Z -> K+ K- pi+ pi-")
     == [([0, 1, 4], false), ([0, 2, 3], true)]
 }
+
+test "a decay that's built in code passes through its antiparticle, unless conjugates are wanted" {
+  pattern = Pattern { name: "B0", daughters: [Pattern { name: "g" }], may_pass_through: true }
+  event = parse_event("B0 -> [anti-B0 -> [r -> g]]")
+  expect Search.new(pattern).find(event).map(found => found.placement.particles()) == [[0, 3]]
+
+  search = Search.with_conjugate(pattern, parse_table("B0 anti-B0\ng g"))
+  expect search.find(event).map(found => found.placement.particles()) == [[1, 3]]
+}
+
+test "identical daughters are given in the event's order, at whatever depth they lie" {
+  pattern = Pattern { ..parse_pattern("X -> g g g"), may_pass_through: true }
+  matches = Search.new(pattern).find(parse_event("X -> g [r -> g] g"))
+  expect matches.map(found => found.placement.particles()) == [[0, 1, 3, 4]]
+}

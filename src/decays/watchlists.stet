@@ -8,25 +8,11 @@ pub type Watchlist {
   unseen: Set<Text>,
 }
 
-pub spec fn pattern_has(pattern: Pattern, name: Str) -> Bool {
-  pattern.name == name or any daughter in pattern.daughters { pattern_has(daughter, name) }
-}
-
 // Whether the event has this particle, or its antiparticle if there's a table.
 pub spec fn event_has(event: Event, name: Str, table: Table?) -> Bool {
   any particle in event.particles {
     particle.name == name or (table is some(pairs) and pairs.partners.get(name) == particle.name)
   }
-}
-
-// Adds a pattern's names in the order that they're written.
-fn add_names(edit names: Set<Text>, pattern: Pattern) {
-  claim every name: Text {
-    names.has(name) == ((old names).has(name) or pattern_has(pattern, name))
-  }
-
-  names.add(pattern.name)
-  for daughter in pattern.daughters { add_names(edit names, daughter) }
 }
 
 // Returns the antiparticle if there's one in the table, and otherwise the name itself.
@@ -44,7 +30,7 @@ pub fn Watchlist.new(take patterns: List<Pattern>, take table: Table?) -> Watchl
   claim result.patterns == old patterns and identical(result.table, old table)
   claim every pattern in result.patterns {
     every name: Text {
-      if pattern_has(pattern, name) { result.awaits(name) }
+      if pattern.has_name(name) { result.awaits(name) }
     }
   }
 
@@ -52,11 +38,11 @@ pub fn Watchlist.new(take patterns: List<Pattern>, take table: Table?) -> Watchl
   for at, pattern in patterns {
     invariant every done in patterns[..at] {
       every name: Text {
-        if pattern_has(done, name) { names.has(name) }
+        if done.has_name(name) { names.has(name) }
       }
     }
 
-    add_names(edit names, pattern)
+    names.extend(pattern.names())
   }
 
   unseen = names.union(Set.of(names.keys().map(name => stand_in(name, table))))
@@ -77,10 +63,8 @@ pub fn Watchlist.missing(self, index: Size) -> List<Text> {
   require index < @patterns.size
   claim result.all_distinct(name => name)
   claim every name: Text {
-    result.has(name) == (pattern_has(@patterns[index], name) and @awaits(name))
+    result.has(name) == (@patterns[index].has_name(name) and @awaits(name))
   }
 
-  var names = Set<Text>()
-  add_names(edit names, @patterns[index])
-  names.keys().filter(name => @awaits(name))
+  @patterns[index].names().filter(name => @awaits(name))
 }

@@ -5,24 +5,26 @@ part of placements
 // Whether `found` includes every placement that fits with one of these particles at its top.
 spec fn has_every_fit(
   event: Event,
+  stops: Stops,
   tops: [ParticleId],
   pattern: Pattern,
   found: [Placement],
 ) -> Bool {
   every real: Placement {
-    if tops.has(real.particle) and fits(event, pattern, real) { includes(found, real) }
+    if tops.has(real.particle) and fits(event, stops, pattern, real) { includes(found, real) }
   }
 }
 
 // Whether `kept` has each of these particles that is at the top of a placement that fits.
 spec fn has_every_top(
   event: Event,
+  stops: Stops,
   tops: [ParticleId],
   pattern: Pattern,
   kept: [ParticleId],
 ) -> Bool {
   every real: Placement {
-    if tops.has(real.particle) and fits(event, pattern, real) { kept.has(real.particle) }
+    if tops.has(real.particle) and fits(event, stops, pattern, real) { kept.has(real.particle) }
   }
 }
 
@@ -50,34 +52,36 @@ spec fn have_tops_first(options: [List<Placement>]) -> Bool {
   }
 }
 
-proof fn fit_has_top_first(event: Event, pattern: Pattern, placement: Placement) {
-  require fits(event, pattern, placement)
+proof fn fit_has_top_first(event: Event, stops: Stops, pattern: Pattern, placement: Placement) {
+  require fits(event, stops, pattern, placement)
   claim has_top_first(placement)
 }
 
 pub proof fn same_match_has_same_top(
   event: Event,
+  stops: Stops,
   a_pattern: Pattern,
   a: Placement,
   b_pattern: Pattern,
   b: Placement,
 ) {
-  require fits(event, a_pattern, a), fits(event, b_pattern, b), is_same_match(a, b)
+  require fits(event, stops, a_pattern, a), fits(event, stops, b_pattern, b), is_same_match(a, b)
   claim a.particle == b.particle
 
-  fit_has_top_first(event, a_pattern, a)
-  fit_has_top_first(event, b_pattern, b)
+  fit_has_top_first(event, stops, a_pattern, a)
+  fit_has_top_first(event, stops, b_pattern, b)
 }
 
 proof fn options_have_tops_first(
   event: Event,
+  stops: Stops,
   parent: ParticleId,
   pattern: Pattern,
   options: [List<Placement>],
 ) {
   require options.size == pattern.daughters.size
   require every i in 0..options.size {
-    are_options(event, parent, pattern.daughters[i], options[i])
+    are_options(event, stops, parent, pattern.daughters[i], options[i])
   }
 
   claim have_tops_first(options)
@@ -85,7 +89,7 @@ proof fn options_have_tops_first(
   prove every i in 0..options.size {
     every option in options[i] { has_top_first(option) }
   } by {
-    fit_has_top_first(event, pattern.daughters[i], option)
+    fit_has_top_first(event, stops, pattern.daughters[i], option)
   }
 }
 

@@ -28,6 +28,7 @@ proof fn real_top_is_reported(search: Search, event: Event, matches: [Match], id
   } by {
     placements.same_match_has_same_top(
       event,
+      search.stops,
       pattern_for(search, found),
       found.placement,
       pattern_for(search, real),

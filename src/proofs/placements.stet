@@ -73,15 +73,16 @@ proof fn at_most_one_sibling_uses(
 
 pub proof fn fills_at_most_one_place(
   event: Event,
+  stops: Stops,
   pattern: Pattern,
   placement: Placement,
   id: ParticleId,
 ) {
-  require fits(event, pattern, placement)
+  require fits(event, stops, pattern, placement)
   claim is_used_properly(event, placement, id)
 
   prove every i, daughter in placement.daughters { is_used_properly(event, daughter, id) } by {
-    fills_at_most_one_place(event, pattern.daughters[i], daughter, id)
+    fills_at_most_one_place(event, stops, pattern.daughters[i], daughter, id)
   }
 
   at_most_one_sibling_uses(event, placement.particle, placement.daughters, id)
