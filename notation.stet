@@ -9,6 +9,7 @@ import unicode
 import ./decays { Event, ParticleId, Pattern, Placement, Table }
 
 const arrow = "->"
+const deep_arrow = "=>"
 const ellipsis = "..."
 
 // Patterns are read and matched by recursion, which has to fit on the stack.
@@ -102,7 +103,7 @@ fn read_name(edit input: Scanner) -> Str {
   _ = skip_to_token(edit input)
   start = input.offset()
   while input.peek() is some(c) and is_name_char(c) {
-    if is_at(input, arrow) or is_at(input, ellipsis) { break }
+    if is_at(input, arrow) or is_at(input, deep_arrow) or is_at(input, ellipsis) { break }
     if is_typeset_mark(c) {
       fail input.error("write an arrow as `->`, and an ellipsis as `...`")
     }
@@ -157,7 +158,8 @@ pub fn parse_event(text: Str) -> Event fails scan.ParseError {
 
 fn is_at_decay_end(edit input: Scanner) -> Bool { skip_to_token(edit input) is none | some(']') }
 
-// Reads a pattern. It's written like an event, but a list of daughters may end with `...`.
+// Reads a pattern. It's written like an event, but an arrow may be `=>`, and a list of daughters
+// may end with `...`.
 pub fn parse_pattern(text: Str) -> Pattern fails scan.ParseError {
   var input = new_scanner(text)
   name = read_name(edit input)
@@ -175,7 +177,8 @@ pub fn parse_pattern(text: Str) -> Pattern fails scan.ParseError {
 fn read_decay(edit input: Scanner, name: Str) -> Pattern {
   max_depth max_pattern_depth
 
-  expect_token(edit input, arrow)
+  may_pass_through = eat_token(edit input, deep_arrow)
+  if not may_pass_through { expect_token(edit input, arrow) }
   var daughters = List<Pattern>()
   loop {
     if eat_token(edit input, "[") {
@@ -188,16 +191,20 @@ fn read_decay(edit input: Scanner, name: Str) -> Pattern {
 
     allows_extras = eat_token(edit input, ellipsis)
     if allows_extras or is_at_decay_end(edit input) {
-      return Pattern { name, daughters, allows_extras }
+      return Pattern { name, daughters, allows_extras, may_pass_through }
     }
   }
+}
+
+fn arrow_for(may_pass_through: Bool) -> Str {
+  if may_pass_through { deep_arrow } else { arrow }
 }
 
 // Writes a pattern as `parse_pattern` reads it.
 pub fn format_pattern(pattern: Pattern) -> Text {
   if pattern.daughters.is_empty() { return pattern.name }
 
-  var text = "{pattern.name} {arrow}"
+  var text = "{pattern.name} {arrow_for(pattern.may_pass_through)}"
   for daughter in pattern.daughters {
     inner = format_pattern(daughter)
     text.add(if daughter.daughters.is_empty() { " {inner}" } else { " [{inner}]" })
@@ -207,12 +214,23 @@ pub fn format_pattern(pattern: Pattern) -> Text {
   text
 }
 
-// Writes the matched particles with their ids, as in `D0#1 -> K-#3 pi+#2`.
+// Writes the matched particles with their ids, and then any that they pass through, as in
+// `D0#0 => K-#4 pi+#2 pi0#3 via rho+#1`.
 pub fn format_placement(event: Event, placement: Placement) -> Text {
-  var text = "{event.particles[placement.particle].name}#{placement.particle}"
-  if not placement.daughters.is_empty() { text.add(" {arrow}") }
+  var text = format_places(event, placement)
+  passed = placement.passed_through(event)
+  if not passed.is_empty() { text.add(" via") }
+  for id in passed { text.add(" {format_particle(event, id)}") }
+  text
+}
+
+fn format_particle(event: Event, id: ParticleId) -> Text { "{event.particles[id].name}#{id}" }
+
+fn format_places(event: Event, placement: Placement) -> Text {
+  var text = format_particle(event, placement.particle)
+  if not placement.daughters.is_empty() { text.add(" {arrow_for(placement.may_pass_through)}") }
   for daughter in placement.daughters {
-    inner = format_placement(event, daughter)
+    inner = format_places(event, daughter)
     text.add(if daughter.daughters.is_empty() { " {inner}" } else { " [{inner}]" })
   }
 

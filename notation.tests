@@ -191,8 +191,29 @@ test "an ellipsis allows extra daughters in its own decay only" {
     == Pattern { name: "D*+", daughters: [d0, Pattern { name: "pi+" }] }
 }
 
+test "any decay of a pattern may have `=>`, which needs no spaces" {
+  d0 = Pattern { name: "D0", daughters: [Pattern { name: "K-" }], may_pass_through: true }
+  expect parse_pattern(each("D*+ -> [D0 => K-] pi+", "D*+->[D0=>K-]pi+"))
+    == Pattern { name: "D*+", daughters: [d0, Pattern { name: "pi+" }] }
+  expect pattern_error("D0 => ...") == "7: expected a particle's name"
+}
+
+test "neither an event nor a name can have `=>`" {
+  expect event_error("D0 => K- pi+") == "4: expected `->`"
+  expect event_error("D0=>K-") == "3: expected `->`"
+  expect event_error("A -> b=>c") == "7: expected a particle's name"
+  expect parse_table(each("a=>b c", "a b=>c")) fails scan.ParseError { .. }
+  expect names(parse_event("a= -> >b c=d")) == ["a=", ">b", "c=d"]
+}
+
 test "a pattern is written as it's read" {
-  text = each("A", "A -> b", "A -> b ...", "A -> [b -> [c -> d e ...] f] [b -> c] ...")
+  text = each(
+    "A",
+    "A -> b",
+    "A -> b ...",
+    "A -> [b -> [c -> d e ...] f] [b -> c] ...",
+    "A => [b -> [c => d ...]] e",
+  )
   expect format_pattern(parse_pattern(text)) == text
 }
 
@@ -253,10 +274,28 @@ test "a placement is written with its ids, and without the particles that it lea
   expect format_placement(event, placement) == "D*+#0 -> [D0#2 -> K-#4] pi+#1"
 }
 
+test "a placement is written with its arrows, and then all that it passes through, by position" {
+  event = parse_event("B -> [D* -> [D -> [r -> [w -> a b]]]] [s -> c]")
+  d = Placement {
+    particle: 2,
+    daughters: [Placement { particle: 6 }, Placement { particle: 5 }],
+    may_pass_through: true,
+  }
+
+  placement = Placement {
+    particle: 0,
+    daughters: [Placement { particle: 8 }, d],
+    may_pass_through: true,
+  }
+
+  expect placement.passed_through(event) == [1, 3, 4, 7]
+  expect format_placement(event, placement) == "B#0 => c#8 [D#2 => b#6 a#5] via D*#1 r#3 w#4 s#7"
+}
+
 // The rest compares the readers with a model that splits a line into words, and checks their shape
 // by rewriting. Whatever is accepted has to be written back with every word in its place.
 
-const marks: List<Text> = ["->", "...", "[", "]"]
+const marks: List<Text> = ["->", "=>", "...", "[", "]"]
 
 fn words_of(text: Str) -> List<Text> {
   var spaced: Text = text
@@ -283,11 +322,12 @@ fn model_words(text: Str) -> List<Text>? {
 
 fn is_name(word: Str) -> Bool { word.bytes.any(byte => byte.is_letter() or byte.is_digit()) }
 
-fn is_well_formed(words: [Text], allows_extras: Bool) -> Bool {
+fn is_well_formed(words: [Text], is_pattern: Bool) -> Bool {
   var shape = words
     .map(word => match word {
       "->" => ">"
-      "..." => if allows_extras { "." } else { "?" }
+      "=>" => if is_pattern { ">" } else { "?" }
+      "..." => if is_pattern { "." } else { "?" }
       "[" => "["
       "]" => "]"
       else => if is_name(word) { "n" } else { "?" }
@@ -336,7 +376,7 @@ fn check_line(line: Str) {
   expect (line, pattern_words(line)) == (line, if is_pattern { words } else { none })
 }
 
-const pieces: List<Text> = ["a", "-", " ", "->", "[b->", "[", "]", "...", "#", "\r", "\n"]
+const pieces: List<Text> = ["a", "-", " ", "->", "=>", "[b->", "[", "]", "...", "#", "\r", "\n"]
 
 fn check_every_ending(start: Str, max_pieces: Size) {
   check_line(start)
@@ -384,7 +424,7 @@ fn table_pairs(text: Str) -> Map<Text, Text>? {
 fn check_every_table(start: Str, max_pieces: Size) {
   expect (start, table_pairs(start)) == (start, model_table(start))
   if max_pieces == 0 { return }
-  for piece in ["a", "b", " ", "->", "#", "\r", "\n"] {
+  for piece in ["a", "b", " ", "->", "=>", "#", "\r", "\n"] {
     check_every_table("{start}{piece}", max_pieces - 1)
   }
 }

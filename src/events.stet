@@ -37,3 +37,14 @@ pub fn Event.add_daughter(edit self, parent: ParticleId, name: Str) -> ignorable
   @particles[parent].daughters.push(id)
   id
 }
+
+// Returns the particles on the way up from `id` to its ancestor `top`, without either of those.
+pub fn between(event: Event, top: ParticleId, id: ParticleId) -> List<ParticleId> {
+  var passed = List<ParticleId>(), at = id
+  while event.particles[at].parent is some(parent) and parent > top {
+    passed.push(parent)
+    at = parent
+  }
+
+  passed
+}

@@ -7,8 +7,12 @@ import ./stops { Stops }
 
 part proofs/placements, proofs/completeness
 
-// The particles that fill a pattern's places. It has the pattern's shape and order.
-pub data Placement { particle: ParticleId, daughters: List<Placement> = [] }
+// The particles that fill a pattern's places. It has the pattern's shape, order and arrows.
+pub data Placement {
+  particle: ParticleId,
+  daughters: List<Placement> = [],
+  may_pass_through: Bool = false,
+}
 
 pub spec fn places_filled_by(id: ParticleId, placement: Placement) -> Int {
   below = placement.daughters.sum(daughter => places_filled_by(id, daughter))
@@ -31,6 +35,20 @@ pub fn Placement.particles(self) -> List<ParticleId> {
   }
 
   particles
+}
+
+// Returns the particles that any of its decays passes through, in the event's order.
+pub fn Placement.passed_through(self, event: Event) -> List<ParticleId> {
+  var passed = Set<ParticleId>()
+  add_passed(edit passed, event, self)
+  passed.keys().sorted()
+}
+
+fn add_passed(edit passed: Set<ParticleId>, event: Event, placement: Placement) {
+  for daughter in placement.daughters {
+    passed.extend(events.between(event, placement.particle, daughter.particle))
+    add_passed(edit passed, event, daughter)
+  }
 }
 
 // Two placements are the same physical match if they hold the same particles, in whichever places.
@@ -151,7 +169,7 @@ fn fill_places(
     }
   }
 
-  combine(parent, options)
+  combine(parent, options, pattern.may_pass_through)
 }
 
 fn without_repeats(take placements: List<Placement>) -> List<Placement> {
@@ -249,7 +267,11 @@ fn candidates_among(
 }
 
 // Returns the ways to choose one of the options for each of the parent's places.
-fn combine(parent: ParticleId, options: [List<Placement>]) -> List<Placement> {
+fn combine(
+  parent: ParticleId,
+  options: [List<Placement>],
+  may_pass_through: Bool,
+) -> List<Placement> {
   proved require have_tops_first(options)
   claim every found in result {
     found.particle == parent
@@ -267,6 +289,7 @@ fn combine(parent: ParticleId, options: [List<Placement>]) -> List<Placement> {
   combined = ways.map(choices => Placement {
     particle: parent,
     daughters: List.filled_by(options.size, place => options[place][choices[place]]),
+    may_pass_through,
   })
 
   prove every real: Placement {
