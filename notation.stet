@@ -11,6 +11,7 @@ import ./decays { Event, ParticleId, Pattern, Placement, Table }
 const arrow = "->"
 const deep_arrow = "=>"
 const ellipsis = "..."
+const only_word = "only"
 
 // Patterns are read and matched by recursion, which has to fit on the stack.
 pub const max_pattern_depth = 1000
@@ -159,7 +160,7 @@ pub fn parse_event(text: Str) -> Event fails scan.ParseError {
 fn is_at_decay_end(edit input: Scanner) -> Bool { skip_to_token(edit input) is none | some(']') }
 
 // Reads a pattern. It's written like an event, but an arrow may be `=>`, and a list of daughters
-// may end with `...`.
+// may end with `...`, or with `... only` and some names.
 pub fn parse_pattern(text: Str) -> Pattern fails scan.ParseError {
   var input = new_scanner(text)
   name = read_name(edit input)
@@ -191,9 +192,22 @@ fn read_decay(edit input: Scanner, name: Str) -> Pattern {
 
     allows_extras = eat_token(edit input, ellipsis)
     if allows_extras or is_at_decay_end(edit input) {
-      return Pattern { name, daughters, allows_extras, may_pass_through }
+      only = if allows_extras { read_only_names(edit input) } else { [] }
+      return Pattern { name, daughters, allows_extras, may_pass_through, only }
     }
   }
+}
+
+// Reads `only` and the names that follow it, if that's the next word.
+fn read_only_names(edit input: Scanner) -> List<Text> {
+  var ahead = copy input
+  word = read_name(edit ahead) catch _ { return [] }
+  if word != only_word { return [] }
+
+  expect_token(edit input, only_word)
+  var names: List<Text> = [read_name(edit input)]
+  while not is_at_decay_end(edit input) { names.push(read_name(edit input)) }
+  names
 }
 
 fn arrow_for(may_pass_through: Bool) -> Str {
@@ -211,6 +225,7 @@ pub fn format_pattern(pattern: Pattern) -> Text {
   }
 
   if pattern.allows_extras { text.add(" {ellipsis}") }
+  if not pattern.only.is_empty() { text.add(" {only_word} {pattern.only.join(" ")}") }
   text
 }
 

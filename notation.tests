@@ -198,6 +198,23 @@ test "any decay of a pattern may have `=>`, which needs no spaces" {
   expect pattern_error("D0 => ...") == "7: expected a particle's name"
 }
 
+test "`only` limits the extras straight after an ellipsis, and is a name anywhere else" {
+  expect parse_pattern(each("only -> only ... only only", "only->only...only # which\n only"))
+    == Pattern {
+      name: "only",
+      daughters: [Pattern { name: "only" }],
+      allows_extras: true,
+      only: ["only"],
+    }
+
+  expect pattern_error("A -> b ... only") == "16: expected a particle's name"
+  expect pattern_error("A -> b ... onlyg") == "12: expected the end"
+  expect pattern_error("A -> b ... only g ...") == "19: expected a particle's name"
+  expect pattern_error("A -> b ... only [c -> d]") == "17: expected a particle's name"
+  expect pattern_error("A -> b ... #only g") == "12: {unspaced_comment}"
+  expect pattern_error("A -> b ... only g #pi0") == "19: {unspaced_comment}"
+}
+
 test "neither an event nor a name can have `=>`" {
   expect event_error("D0 => K- pi+") == "4: expected `->`"
   expect event_error("D0=>K-") == "3: expected `->`"
@@ -213,6 +230,7 @@ test "a pattern is written as it's read" {
     "A -> b ...",
     "A -> [b -> [c -> d e ...] f] [b -> c] ...",
     "A => [b -> [c => d ...]] e",
+    "A => [b -> c ... only g] ... only z g z",
   )
   expect format_pattern(parse_pattern(text)) == text
 }
@@ -328,11 +346,17 @@ fn is_well_formed(words: [Text], is_pattern: Bool) -> Bool {
       "->" => ">"
       "=>" => if is_pattern { ">" } else { "?" }
       "..." => if is_pattern { "." } else { "?" }
+      "only" => "o"
       "[" => "["
       "]" => "]"
       else => if is_name(word) { "n" } else { "?" }
     })
     .join("")
+
+  // `only` is a name, unless it's between an ellipsis and a name. The three then make one mark.
+  shape = shape.replace(".on", ":").replace(".oo", ":").replace("o", "n")
+  for _ in words { shape = shape.replace(":n", ":") }
+  shape = shape.replace(":", ".")
   if shape == "n" { return true }
 
   // A run of daughters shrinks to one, and so does a whole decay in brackets.
@@ -394,6 +418,7 @@ test "a line with any part cut out or replaced is understood in full, or refused
   line = each(
     "B0 -> [D*- -> [anti-D0 -> K+ pi-] pi-] [a1+->pi+ pi0]g # run 7",
     "B0 -> [D*- -> [anti-D0 -> K+ ...] pi-...] pi+ ... # any",
+    "B0 => [D*- => only pi-...only pi0 g] pi+ ... only only g",
   )
   for end in 0..=line.size {
     for start in 0..=end {

@@ -37,6 +37,10 @@ pub fn Table.pair(edit self, first: Str, second: Str) fails AlreadyPaired {
   @partners[second] = first
 }
 
+pub fn Table.partner_of(self, name: Str) -> Text fails NotInTable {
+  @partners.get(name) else fail NotInTable { name }
+}
+
 // Returns the antiparticles of just these names, so that a search needn't copy the whole table.
 pub fn Table.partners_of(self, names: [Text]) -> Map<Text, Text> {
   claim every name in names { result.get(name) == @partners.get(name) }
@@ -54,6 +58,8 @@ pub spec fn is_conjugate(table: Table, pattern: Pattern, mirror: Pattern) -> Boo
   table.partners.get(pattern.name) == mirror.name
     and mirror.allows_extras == pattern.allows_extras
     and mirror.may_pass_through == pattern.may_pass_through
+    and mirror.only.size == pattern.only.size
+    and (every i, extra in pattern.only { table.partners.get(extra) == mirror.only[i] })
     and mirror.daughters.size == pattern.daughters.size
     and every i, daughter in pattern.daughters {
       is_conjugate(table, daughter, mirror.daughters[i])
@@ -62,6 +68,7 @@ pub spec fn is_conjugate(table: Table, pattern: Pattern, mirror: Pattern) -> Boo
 
 pub spec fn has_every_name(table: Table, pattern: Pattern) -> Bool {
   table.partners.has(pattern.name)
+    and (every extra in pattern.only { table.partners.has(extra) })
     and every daughter in pattern.daughters { has_every_name(table, daughter) }
 }
 
@@ -69,14 +76,17 @@ pub fn Table.conjugate(self, pattern: Pattern) -> Pattern fails NotInTable {
   claim succeeds == has_every_name(self, pattern)
   claim if succeeds { is_conjugate(self, pattern, result) }
 
-  name = @partners.get(pattern.name) else fail NotInTable { name: pattern.name }
+  name = @partner_of(pattern.name)
   var daughters = List<Pattern>()
   for daughter in pattern.daughters { daughters.push(@conjugate(daughter)) }
+  var only = List<Text>()
+  for extra in pattern.only { only.push(@partner_of(extra)) }
   Pattern {
     name,
     daughters,
     allows_extras: pattern.allows_extras,
     may_pass_through: pattern.may_pass_through,
+    only,
   }
 }
 

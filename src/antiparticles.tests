@@ -10,6 +10,12 @@ test "conjugation reaches every depth, even below a particle that is its own ant
     == "anti-B0 -> [D+ -> [K_S0 -> pi- ...] pi+ pi0] K-"
 }
 
+test "the names after `only` are conjugated too, and the arrows are kept" {
+  expect conjugate_of("B0 -> [D- => K+ ... only pi- pi0] ... only pi+")
+    == "anti-B0 -> [D+ => K- ... only pi+ pi0] ... only pi-"
+  expect conjugate_of("B0 -> K+ ... only eta") fails NotInTable { name: "eta" }
+}
+
 test "a particle that isn't in the table has no conjugate" {
   expect conjugate_of("B0 -> [D- -> mu- ...] K+") fails NotInTable { name: "mu-" }
 }

@@ -25,7 +25,7 @@ pub fn has_any(
   candidates: [List<ParticleId>],
 ) -> Bool {
   outline = outlines.of_decay(event, parent, pattern, stops)
-  find_cuts(pattern, outline, candidates) is not none
+  find_cuts(event, pattern, outline, candidates) is not none
 }
 
 // Returns the final states that have a candidate for each place, each in the event's order.
@@ -37,13 +37,18 @@ pub fn list_all(
   candidates: [List<ParticleId>],
 ) -> List<List<ParticleId>> {
   outline = outlines.of_decay(event, parent, pattern, stops)
-  family = find_cuts(pattern, outline, candidates) else return []
+  family = find_cuts(event, pattern, outline, candidates) else return []
   Set.of(families.list_all(family)).keys().map(cut => cut.map(at => outline[at].particle).sorted())
 }
 
-fn find_cuts(pattern: Pattern, outline: [Entry], candidates: [List<ParticleId>]) -> Family? {
+fn find_cuts(
+  event: Event,
+  pattern: Pattern,
+  outline: [Entry],
+  candidates: [List<ParticleId>],
+) -> Family? {
   places = candidates.map(suitable => to_suits(outline, suitable))
-  cuts.find(outlines.to_tree(pattern, outline), places)
+  cuts.find(outlines.to_tree(event, pattern, outline), places)
 }
 
 fn to_suits(outline: [Entry], suitable: [ParticleId]) -> cuts.Suits {

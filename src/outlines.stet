@@ -24,12 +24,12 @@ pub fn of_decay(event: Event, top: ParticleId, pattern: Pattern, stops: Stops) -
   outline
 }
 
-pub fn to_tree(pattern: Pattern, outline: [Entry]) -> List<Node> {
+pub fn to_tree(event: Event, pattern: Pattern, outline: [Entry]) -> List<Node> {
   ends = find_ends(outline)
   List.filled_by(outline.size, at => Node {
     parent: outline[at].parent,
     end: ends[at],
-    may_leave: pattern.allows_extras,
+    may_leave: pattern.may_leave(event.particles[outline[at].particle].name),
   })
 }
 

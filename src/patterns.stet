@@ -7,6 +7,12 @@ pub data Pattern {
   daughters: List<Pattern> = [],   // With none, the particle may decay in any way, or not at all.
   allows_extras: Bool = false,     // Whether this particle may have other daughters as well.
   may_pass_through: Bool = false,  // Whether the daughters may lie at any depth, as with `=>`.
+  only: List<Text> = [],           // The names that an extra may have. With none, it may have any.
+} where only.is_empty() or (allows_extras and not daughters.is_empty())
+
+// Returns whether this decay may leave over an extra with this name.
+pub fn Pattern.may_leave(self, name: Str) -> Bool {
+  @allows_extras and (@only.is_empty() or @only.has(name))
 }
 
 // Returns whether this decay may pass through a particle with this name.
@@ -15,7 +21,9 @@ pub fn Pattern.may_pass(self, name: Str, stops: Stops) -> Bool {
 }
 
 // Returns whether it takes more than counting a particle's daughters to tell what's left over.
-pub fn Pattern.needs_final_state(self) -> Bool { @may_pass_through and not @daughters.is_empty() }
+pub fn Pattern.needs_final_state(self) -> Bool {
+  (@may_pass_through or not @only.is_empty()) and not @daughters.is_empty()
+}
 
 // Returns whether a particle has the right name and number of daughters. It doesn't look at what
 // those daughters are.
@@ -27,7 +35,7 @@ pub fn Pattern.accepts(self, name: Str, daughter_count: Size) -> Bool {
 }
 
 pub spec fn Pattern.has_name(self, name: Str) -> Bool {
-  @name == name or any daughter in @daughters { daughter.has_name(name) }
+  @name == name or @only.has(name) or any daughter in @daughters { daughter.has_name(name) }
 }
 
 // Returns the names at every depth, once each, in the order that they're written.
@@ -47,6 +55,7 @@ fn add_names(edit names: Set<Text>, pattern: Pattern) {
 
   names.add(pattern.name)
   for daughter in pattern.daughters { add_names(edit names, daughter) }
+  names.extend(pattern.only)
 }
 
 test "a particle needs its name, every declared daughter, and no more unless that's allowed" {

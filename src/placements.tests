@@ -49,6 +49,22 @@ test "extra daughters are allowed only where the pattern says" {
   expect at_root("B+ -> [J/psi -> e+ e-] K+ ...", radiative).is_empty()
 }
 
+test "each extra needs one of the names after `only`, whatever becomes of it" {
+  pattern = "D0 {each("->", "=>")} K- pi+ ... only gamma"
+  expect at_root(pattern, "D0 -> K- pi+") == [[0, 1, 2]]
+  expect at_root(pattern, "D0 -> gamma K- pi+ [gamma -> e+ e-]") == [[0, 2, 3]]
+  expect at_root(pattern, "D0 -> K- pi+ [pi0 -> gamma gamma]").is_empty()
+}
+
+test "a daughter's 10^11 placements aren't listed if it's in no final state" {
+  many = "[a {each("->", "=>")} {"g ".repeat(20)}...]"
+  event = "X -> [a -> {"g ".repeat(40)}] [b -> [r -> c d]]"
+  expect at_root("X => {many} g ...", event).is_empty()
+  expect at_root("X => {many} c", event).is_empty()
+  expect at_root("X -> {many} ... only c d", event).is_empty()
+  expect at_root("X -> {many} [b => c]", event).is_empty()
+}
+
 test "a daughter's 10^11 placements aren't listed if its sibling is missing" {
   expect at_root("X -> [a -> {"g ".repeat(20)}...] K", "X -> [a -> {"g ".repeat(40)}] p").is_empty()
 }

@@ -21,3 +21,9 @@ test "with a table, either a particle or its antiparticle is enough" {
   watchlist.cross_off(notation.parse_event(each("n -> b+", "n -> b-")))
   expect watchlist.missing(0).is_empty()
 }
+
+test "the names after `only` are watched too, in the order that they're written" {
+  watchlist =
+    Watchlist.new([notation.parse_pattern("A => [b -> c ... only e] d ... only f c")], none)
+  expect watchlist.missing(0) == ["A", "b", "c", "e", "d", "f"]
+}
