@@ -128,6 +128,13 @@ fn read_name(edit input: Scanner) -> Str {
   name
 }
 
+// Returns whether the text is one name and nothing else, not even a space or a comment.
+pub fn is_one_name(text: Str) -> Bool {
+  var input = scan.new(text)
+  name = read_name(edit input) catch _ { return false }
+  name == text
+}
+
 // Reads an event, whose particles get their ids in the order that they're written.
 pub fn parse_event(text: Str) -> Event fails scan.ParseError {
   var input = new_scanner(text)

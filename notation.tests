@@ -396,6 +396,7 @@ fn check_line(line: Str) {
   }
 
   expect (line, is_blank(line)) == (line, is_empty)
+  expect (line, is_one_name(line)) == (line, is_event and words?.first() == line)
   expect (line, event_words(line)) == (line, if is_event { words } else { none })
   expect (line, pattern_words(line)) == (line, if is_pattern { words } else { none })
 }

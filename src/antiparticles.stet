@@ -42,14 +42,14 @@ pub fn Table.partner_of(self, name: Str) -> Text fails NotInTable {
 }
 
 // Returns the antiparticles of just these names, so that a search needn't copy the whole table.
-pub fn Table.partners_of(self, names: [Text]) -> Map<Text, Text> {
-  claim every name in names { result.get(name) == @partners.get(name) }
-
-  var partners = Map<Text, Text>()
-  for name in names {
-    if @partners.get(name) is some(partner) { partners[name] = partner }
+pub fn Table.partners_of(self, names: [Text]) -> Map<Text, Text> fails NotInTable {
+  claim succeeds == every name in names { @partners.has(name) }
+  claim if succeeds {
+    every name in names { result.get(name) == @partners.get(name) }
   }
 
+  var partners = Map<Text, Text>()
+  for name in names { partners[name] = @partner_of(name) }
   partners
 }
 

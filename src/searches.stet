@@ -16,15 +16,20 @@ pub data Match {
   is_conjugate: Bool,  // This is false for particles that fit the pattern both ways.
 }
 
-pub fn Search.new(take pattern: Pattern) -> Search {
+// No decay passes through a particle whose name is in `stable`.
+pub fn Search.new(take pattern: Pattern, stable: [Text] = []) -> Search {
   claim result.pattern == old pattern and result.conjugate is none
 
-  Search { pattern, conjugate: none, stops: Stops {} }
+  Search { pattern, conjugate: none, stops: Stops { stable } }
 }
 
-// Fails if the table leaves out one of the pattern's particles.
-pub fn Search.with_conjugate(take pattern: Pattern, table: Table) -> Search fails NotInTable {
-  claim succeeds == antiparticles.has_every_name(table, old pattern)
+// Here `stable` covers the antiparticles too. Fails if the table leaves out one of those particles,
+// or one of the pattern's.
+pub fn Search.with_conjugate(take pattern: Pattern, table: Table, stable: [Text] = []) -> Search
+    fails NotInTable {
+  claim succeeds
+    == (antiparticles.has_every_name(table, old pattern)
+      and every name in stable { table.partners.has(name) })
   claim if succeeds {
     result.pattern == old pattern
       and result.conjugate is some(mirror)
@@ -32,7 +37,11 @@ pub fn Search.with_conjugate(take pattern: Pattern, table: Table) -> Search fail
   }
 
   conjugate = table.conjugate(pattern)
-  stops = Stops { partners: table.partners_of(pattern.names() + conjugate.names()) }
+  stops = Stops {
+    stable,
+    partners: table.partners_of(pattern.names() + conjugate.names() + stable),
+  }
+
   Search { pattern, conjugate, stops }
 }
 

@@ -52,3 +52,9 @@ test "identical daughters are given in the event's order, at whatever depth they
   matches = Search.new(pattern).find(parse_event("X -> g [r -> g] g"))
   expect matches.map(found => found.placement.particles()) == [[0, 1, 3, 4]]
 }
+
+test "a stable particle has to be in the table, if conjugates are wanted" {
+  expect Search.with_conjugate(parse_pattern("g"), parse_table("g g"), ["eta"]) fails NotInTable {
+    name: "eta",
+  }
+}

@@ -1,4 +1,4 @@
-// decays EVENTS PATTERN... [--conjugate TABLE] [--counts]
+// decays EVENTS PATTERN... [--conjugate TABLE] [--stable NAME]... [--counts]
 import cli
 import decays { Counts, Event, Search, Table }
 import io
@@ -8,25 +8,32 @@ import decays/notation
 import ./watchlists { Watchlist }
 
 // Finds decay patterns, such as 'D*+ -> [D0 -> K- pi+ ...] pi+', in a file that has one event on
-// each line. `...` allows extra daughters.
+// each line. `...` allows extra daughters, and `... only gamma` just those named. `=>` in place of
+// `->` lets the daughters lie at any depth.
 data Options {
   events: cli.FileOrDash,
   patterns: Patterns,
   conjugate: cli.File?,  // also find charge conjugates, by this table of antiparticles
+  stable: List<Text>,    // a particle that `=>` never passes through
   counts: Bool,          // print only the counts
 }
 
 type Patterns = List<Text> where it.size > 0
 
 Options is cli.Cli {
-  events as "EVENTS", patterns as "PATTERN", conjugate as "-c --conjugate TABLE"
+  events as "EVENTS",
+  patterns as "PATTERN",
+  conjugate as "-c --conjugate TABLE",
+  stable as "--stable NAME"
 }
 
-// Counts are only made once the whole file has been read, with no line, pattern or table refused.
+// Counts are only made once the whole file has been read, with no line, pattern, table or stable
+// name refused.
 claim before summary(_, _) {
   io.Reader.each_line returned _
     and read_event never failed
     and read_table never failed
+    and check_stable returned _
     and read_queries returned _
     and notation.parse_pattern never failed
     and notation.parse_table never failed
@@ -36,7 +43,7 @@ claim before summary(_, _) {
 // A run that prints no counts gives no warnings.
 claim before warn_of_missing_names(_) { summary called and io.with_stdout returned _ }
 
-// A mistake in a pattern, the table or an event.
+// A mistake in a pattern, the table, a stable name or an event.
 type BadInput { message: Text }
 
 type Query { search: Search, counts: Counts = Counts {} }
@@ -58,15 +65,30 @@ fn read_table(file: cli.File) -> Table {
   }
 }
 
-fn new_search(text: Str, table: Table?) -> Search {
-  pattern = notation.parse_pattern(text)
-  if table is some(pairs) { Search.with_conjugate(pattern, pairs) } else { Search.new(pattern) }
+fn check_stable(names: [Text], table: Table?) {
+  for name in names {
+    if not notation.is_one_name(name) {
+      fail BadInput { message: "--stable: `{name}` isn't one particle's name" }
+    }
+
+    pairs = table else continue
+    _ = pairs.partner_of(name) catch e { fail BadInput { message: "--stable: {e}" } }
+  }
 }
 
-fn read_queries(patterns: [Text], table: Table?) -> List<Query> {
+fn new_search(text: Str, table: Table?, stable: [Text]) -> Search {
+  pattern = notation.parse_pattern(text)
+  if table is some(pairs) {
+    Search.with_conjugate(pattern, pairs, stable)
+  } else {
+    Search.new(pattern, stable)
+  }
+}
+
+fn read_queries(patterns: [Text], table: Table?, stable: [Text]) -> List<Query> {
   var queries = List<Query>()
   for index, text in patterns {
-    search = new_search(text, table) catch e {
+    search = new_search(text, table, stable) catch e {
       fail BadInput { message: "pattern {index + 1}: {e}" }
     }
 
@@ -108,8 +130,10 @@ fn run(options: Options, print: fn([u8]) fails io.Error) -> Watchlist {
   claim if succeeds { summary called }
 
   table = options.conjugate.map(file => read_table(file))
-  var queries = read_queries(options.patterns, table), line_number = 0, event_count = 0
-  var watchlist = Watchlist.new(queries.map(query => query.search.pattern), table)
+  check_stable(options.stable, table)
+  var queries = read_queries(options.patterns, table, options.stable)
+  var line_number = 0, event_count = 0
+  var watchlist = Watchlist.new(queries.map(query => query.search.pattern), table, options.stable)
   io.reader_or_stdin(options.events.path()).each_line(line => {
     line_number += 1
     event = read_event(line, options.events.text(), line_number) else return
@@ -133,10 +157,14 @@ fn run(options: Options, print: fn([u8]) fails io.Error) -> Watchlist {
 
 fn warn_of_missing_names(watchlist: Watchlist) {
   for index in 0..watchlist.patterns.size {
-    for name in watchlist.missing(index) {
-      Log.line(system.unquoted_line("decays: warning: pattern {index + 1}: {name} is in no event"))
-    }
+    for name in watchlist.missing(index) { warn_of("pattern {index + 1}", name) }
   }
+
+  for name in watchlist.missing_stable() { warn_of("--stable", name) }
+}
+
+fn warn_of(source: Str, name: Str) {
+  Log.line(system.unquoted_line("decays: warning: {source}: {name} is in no event"))
 }
 
 fn main() -> u8 {

@@ -131,6 +131,57 @@ test "a warning gives the name just as the pattern has it" with scenarios {
   })
 }
 
+test "a stable particle isn't passed through, but can fill a place or have its own decay"
+    with scenarios {
+  input = "D+ -> [K_S0 -> pi+ pi-] pi+\nD+ -> [rho0 -> pi+ pi-] pi+\n"
+  patterns = "'D+ => pi+ pi+ pi-' 'D+ -> [K_S0 => pi+ pi-] pi+' 'D+ => pi+ ... only K_S0'"
+  with_tool(() => {
+    plain = run_command("- {patterns}", input: input)
+    expect counts_in(plain) == ["2 0 2 2", "1 0 1 1", "1 0 1 1"]
+
+    stable = run_command("--stable K_S0 - {patterns}", input: input)
+    expect counts_in(stable) == ["1 0 1 1", "1 0 1 1", "1 0 1 1"] and stable.stderr == ""
+    expect stable.stdout.contains("line 2, pattern 1: D+#0 => pi+#2 pi+#4 pi-#3 via rho0#1\n")
+
+    expect run_command("--stable KS0 --stable KS0 - {patterns}", input: input)
+      == CommandResult { ..plain, stderr: "decays: warning: --stable: KS0 is in no event\n" }
+  })
+}
+
+fn stable_warnings(names: [Text]) -> Text {
+  names.map(name => "decays: warning: --stable: {name} is in no event\n").join("")
+}
+
+test "with --conjugate, a stable particle's antiparticle is stable too" with scenarios {
+  arguments = "--stable D+ - 'B0 => K+ pi- pi- pi+'"
+  input = "B0 -> [D- -> K+ pi- pi-] pi+\n"
+  with_tool(() => {
+    plain = run_command(arguments, input: input)
+    expect counts_in(plain) == ["1 0 1 1"] and plain.stderr == stable_warnings(["D+"])
+
+    both = run_command("-c table {arguments}", input: input)
+    expect counts_in(both) == ["0 0 0 0"] and both.stderr == ""
+  })
+}
+
+test "stable names are warned of after the patterns' names, in the order given" with scenarios {
+  with_tool(() => {
+    expect run_command(
+      "--stable z --stable pi+ events a --stable -311 --stable a --stable z"
+    ).stderr == warnings(1, ["a"]) + stable_warnings(["z", "-311", "a"])
+  })
+}
+
+test "a stable value that isn't one name, or isn't in the table, is refused" with scenarios {
+  value = each("K_S0 pi0", "", " K_S0", "K_S0 # long", "#pi0", "a=>b", "a->b", "+", "[a]")
+  with_tool(() => {
+    expect run_command("events pi+ --stable pi0 --stable '{value}'")
+      == refusal("--stable: `{value}` isn't one particle's name")
+    expect run_command("events pi+ -c table --stable eta")
+      == refusal("--stable: eta isn't in the table of antiparticles")
+  })
+}
+
 test "a bad event stops the run, with no counts" with scenarios {
   with_tool(() => {
     expect run_command("- Z", input: "Z\r\n\r\nZ -> [a -> b\r\nZ")

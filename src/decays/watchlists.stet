@@ -1,10 +1,12 @@
-// Finds the names in patterns that no event has, since a slip in one looks like a count of 0.
+// Finds the names, in patterns or given as stable, that no event has. A slip in one would silently
+// change a count.
 import decays { Event, Pattern, Table }
 
 // It only keeps the names that it's waiting for, so it doesn't grow with the file.
 pub type Watchlist {
   pub readonly patterns: List<Pattern>,
   pub readonly table: Table?,
+  pub readonly stable: List<Text>,
   unseen: Set<Text>,
 }
 
@@ -26,15 +28,20 @@ fn Watchlist.awaits(self, name: Str) -> Bool {
   @unseen.has(name) and @unseen.has(stand_in(name, @table))
 }
 
-pub fn Watchlist.new(take patterns: List<Pattern>, take table: Table?) -> Watchlist {
+pub fn Watchlist.new(
+  take patterns: List<Pattern>,
+  take table: Table?,
+  stable: [Text] = [],
+) -> Watchlist {
   claim result.patterns == old patterns and identical(result.table, old table)
+  claim result.stable == stable and every name in stable { result.awaits(name) }
   claim every pattern in result.patterns {
     every name: Text {
       if pattern.has_name(name) { result.awaits(name) }
     }
   }
 
-  var names = Set<Text>()
+  var names = Set.of(stable)
   for at, pattern in patterns {
     invariant every done in patterns[..at] {
       every name: Text {
@@ -46,7 +53,7 @@ pub fn Watchlist.new(take patterns: List<Pattern>, take table: Table?) -> Watchl
   }
 
   unseen = names.union(Set.of(names.keys().map(name => stand_in(name, table))))
-  Watchlist { patterns, table, unseen }
+  Watchlist { patterns, table, stable, unseen }
 }
 
 pub fn Watchlist.cross_off(edit self, event: Event) {
@@ -67,4 +74,12 @@ pub fn Watchlist.missing(self, index: Size) -> List<Text> {
   }
 
   @patterns[index].names().filter(name => @awaits(name))
+}
+
+// Returns the stable names that no event has had, in the order that they were given.
+pub fn Watchlist.missing_stable(self) -> List<Text> {
+  claim result.all_distinct(name => name)
+  claim every name: Text { result.has(name) == (@stable.has(name) and @awaits(name)) }
+
+  Set.of(@stable).keys().filter(name => @awaits(name))
 }
