@@ -31,3 +31,20 @@ expect_matches 2 "$(chain 1000)"
 
 chain 200000 > events
 expect_matches 200000 'X -> X'
+
+printf 'rho0 rho0\ngamma gamma\na a\nb b\n' >> table
+
+echo "X -> $(repeat '[rho0 -> pi+ pi-] ' 20)" > events
+expect_matches 1 "X => $(repeat 'pi+ ' 20) $(repeat 'pi- ' 20)"
+expect_matches 0 "X => $(repeat 'pi+ pi- ' 10)"
+expect_matches 0 "X => $(repeat 'pi+ pi- ' 10) ... only gamma"
+
+echo "X -> $(repeat '[a -> ' 100000)b$(repeat ']' 100000)" > events
+expect_matches 1 'X => b'
+expect_matches 1 'a => b'
+expect_matches 1 'X => [a => b]'
+expect_matches 100000 'X => a'
+expect_matches 0 'X => a a ...'
+
+echo "X -> a $(repeat 'g ' 100000) b" > events
+expect_matches 100000 'X => a g b ... only g'
