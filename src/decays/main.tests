@@ -436,12 +436,13 @@ test "the counts of a whole file agree with the model" (seed: u64, wants_conjuga
   var expected: List<Text> = ["events read: 6", "matches conjugates decays events pattern"]
   for index, pattern in wanted {
     Counts { matches, conjugates, decays, events } =
-      model.expected_counts(pattern, trees, wants_conjugate)
+      model.expected_counts(pattern, trees, model.Run { wants_conjugate })
     expected.push("{matches} {conjugates} {decays} {events} {index + 1}: {model.written(pattern)}")
   }
 
-  match_count =
-    wanted.sum(pattern => model.expected_counts(pattern, trees, wants_conjugate).matches)
+  match_count = wanted.sum(
+    pattern => model.expected_counts(pattern, trees, model.Run { wants_conjugate }).matches
+  )
   with_tool(() => {
     write_file("table", model.table_text)
     full = run_command("{options} - {patterns}", input: input)
@@ -467,7 +468,7 @@ test "the warnings for a whole file agree with the model" (seed: u64, wants_conj
   for index, pattern in wanted {
     expected_warnings.add(warnings(index + 1, model.missing_names(pattern, trees, wants_conjugate)))
     Counts { matches, conjugates, decays, events } =
-      model.expected_counts(pattern, trees, wants_conjugate)
+      model.expected_counts(pattern, trees, model.Run { wants_conjugate })
     expected_counts.push("{matches} {conjugates} {decays} {events}")
   }
 
@@ -475,5 +476,28 @@ test "the warnings for a whole file agree with the model" (seed: u64, wants_conj
     write_file("table", model.table_text)
     outcome = run_command("{options} - {patterns}", input: input)
     expect counts_in(outcome) == expected_counts and outcome.stderr == expected_warnings
+  })
+}
+
+test "the counts of final states agree with the model" (seed: u64, wants_conjugate: Bool)
+    with scenarios {
+  var rng = random.new(seed)
+  trees = List.filled_by(6, _ => model.random_cascade(edit rng))
+  wanted = trees[..3].map(tree => model.random_deep_pattern(tree, edit rng))
+  stable = model.some_species(0.3, edit rng)
+  input = random_layout(trees.map(tree => model.written(tree)), edit rng)
+
+  var arguments = if wants_conjugate { "-c table -" } else { "-" }, expected = List<Text>()
+  for species in stable { arguments.add(" --stable {species.text}") }
+  for pattern in wanted {
+    arguments.add(" '{model.written(pattern)}'")
+    Counts { matches, conjugates, decays, events } =
+      model.expected_counts(pattern, trees, model.Run { wants_conjugate, stable })
+    expected.push("{matches} {conjugates} {decays} {events}")
+  }
+
+  with_tool(() => {
+    write_file("table", model.table_text)
+    expect counts_in(run_command(arguments, input: input)) == expected
   })
 }
