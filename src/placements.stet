@@ -129,11 +129,37 @@ fn fill_from_final_states(
   suitable = candidates.map(ids => Set.of(ids))
   var found = List<Placement>()
   for state in final_states.list_all(event, parent, pattern, stops, candidates) {
+    if fill_by_name(event, parent, pattern, state) is some(placement) {
+      found.push(placement)
+      continue
+    }
+
     narrowed = suitable.map(ids => state.filter(id => ids.has(id)))
     found.append(fill_places(event, parent, pattern, stops, narrowed))
   }
 
   found
+}
+
+// Returns none unless the places are all bare names. A final state is then just one match, so
+// there's nothing to search.
+fn fill_by_name(
+  event: Event,
+  parent: ParticleId,
+  pattern: Pattern,
+  state: [ParticleId],
+) -> Placement? {
+  var unplaced = copy state, daughters = List<Placement>()
+  for wanted in pattern.daughters {
+    if not wanted.daughters.is_empty() { return none }
+    index = try unplaced.find_where(id => event.particles[id].name == wanted.name)
+    daughters.push(Placement {
+      particle: unplaced.remove(index),
+      may_pass_through: wanted.may_pass_through,
+    })
+  }
+
+  Placement { particle: parent, daughters, may_pass_through: pattern.may_pass_through }
 }
 
 // Returns the ways to give each place one of its candidates.

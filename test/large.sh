@@ -38,6 +38,7 @@ echo "X -> $(repeat '[rho0 -> pi+ pi-] ' 20)" > events
 expect_matches 1 "X => $(repeat 'pi+ ' 20) $(repeat 'pi- ' 20)"
 expect_matches 0 "X => $(repeat 'pi+ pi- ' 10)"
 expect_matches 0 "X => $(repeat 'pi+ pi- ' 10) ... only gamma"
+expect_matches 184756 "X => $(repeat 'pi+ pi- ' 10) ... only rho0"
 
 echo "X -> $(repeat '[a -> ' 100000)b$(repeat ']' 100000)" > events
 expect_matches 1 'X => b'
