@@ -23,6 +23,14 @@ pub fn union(take a: Family, take b: Family) -> Family { Frozen.of(Node.either(a
 // The lists that have this start, and go on as one of `rest` does.
 data Branch { start: List<Size>, rest: Family }
 
+spec fn Branch.has(self, items: [Size]) -> Bool {
+  @start.is_prefix_of(items) and holds(@rest.value, items[@start.size..])
+}
+
+spec fn is_among(lists: [List<Size>], pending: [Branch], items: [Size]) -> Bool {
+  lists.has(items) or any branch in pending { branch.has(items) }
+}
+
 // Returns the lists. One that was put in twice comes out twice.
 pub fn list_all(family: Family) -> List<List<Size>> {
   claim every items: List<Size> { result.has(items) == holds(family.value, items) }
@@ -30,17 +38,42 @@ pub fn list_all(family: Family) -> List<List<Size>> {
   // A family can be as deep as an event is large, which is too deep for recursion.
   var lists = List<List<Size>>(), pending: List<Branch> = [Branch { start: [], rest: family }]
   while pending.pop() is some(branch) {
-    match branch.rest.value {
-      :end => lists.push(branch.start)
-      :item(first, rest) => pending.push(Branch { start: branch.start + [first], rest })
-      :either(a, b) => {
-        pending.push(Branch { start: branch.start, rest: a })
-        pending.push(Branch { start: branch.start, rest: b })
-      }
+    invariant every items: List<Size> {
+      holds(family.value, items) == is_among(lists, pending, items)
     }
+
+    follow(branch, edit lists, edit pending)
   }
 
   lists
+}
+
+fn follow(branch: Branch, edit lists: List<List<Size>>, edit pending: List<Branch>) {
+  claim every items: List<Size> {
+    is_among(lists, pending, items)
+      == (is_among(old lists, old pending, items) or branch.has(items))
+  }
+
+  match branch.rest.value {
+    :end => {
+      prove every items: List<Size> { branch.has(items) == (items == branch.start) }
+      lists.push(branch.start)
+    }
+    :item(first, rest) => {
+      longer = Branch { start: branch.start + [first], rest }
+      prove every items: List<Size> { branch.has(items) == longer.has(items) } by {
+        prove if branch.start.size < items.size {
+          items[branch.start.size..][1..] == items[longer.start.size..]
+        }
+      }
+
+      pending.push(longer)
+    }
+    :either(a, b) => {
+      pending.push(Branch { start: branch.start, rest: a })
+      pending.push(Branch { start: branch.start, rest: b })
+    }
+  }
 }
 
 test "lists that share a tail each get all of it" {
