@@ -104,3 +104,19 @@ pub proof fn conjugating_twice_restores(
     conjugating_twice_restores(table, daughter, once.daughters[i], twice.daughters[i])
   }
 }
+
+pub proof fn conjugate_names_are_paired(
+  table: Table,
+  pattern: Pattern,
+  mirror: Pattern,
+  name: Text,
+) {
+  require is_conjugate(table, pattern, mirror)
+  claim if pattern.has_name(name) or mirror.has_name(name) { table.partners.has(name) }
+
+  prove every i, daughter in pattern.daughters {
+    if daughter.has_name(name) or mirror.daughters[i].has_name(name) { table.partners.has(name) }
+  } by {
+    conjugate_names_are_paired(table, daughter, mirror.daughters[i], name)
+  }
+}

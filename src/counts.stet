@@ -1,6 +1,5 @@
 // Adds up one search's matches over many events.
 import ./events { Event, ParticleId }
-import ./patterns
 import ./placements
 import ./searches { Match, Search }
 

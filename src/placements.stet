@@ -5,7 +5,7 @@ import ./final_states
 import ./patterns { Pattern }
 import ./stops { Stops }
 
-part proofs/placements, proofs/completeness
+part proofs/placements, proofs/completeness, proofs/fillings
 
 // The particles that fill a pattern's places. It has the pattern's shape, order and arrows.
 pub data Placement {
@@ -15,6 +15,8 @@ pub data Placement {
 }
 
 pub spec fn places_filled_by(id: ParticleId, placement: Placement) -> Int {
+  claim result >= 0
+
   below = placement.daughters.sum(daughter => places_filled_by(id, daughter))
   if placement.particle == id { below + 1 } else { below }
 }
@@ -37,14 +39,28 @@ pub fn Placement.particles(self) -> List<ParticleId> {
   particles
 }
 
+// Whether a particle lies between the parent and a daughter of any of the placement's decays.
+pub spec fn passes(event: Event, placement: Placement, id: ParticleId) -> Bool {
+  any daughter in placement.daughters {
+    (id > placement.particle and events.is_below(event, daughter.particle, id))
+      or passes(event, daughter, id)
+  }
+}
+
 // Returns the particles that any of its decays passes through, in the event's order.
 pub fn Placement.passed_through(self, event: Event) -> List<ParticleId> {
+  claim every id: ParticleId { result.has(id) == passes(event, self, id) }
+
   var passed = Set<ParticleId>()
   add_passed(edit passed, event, self)
   passed.keys().sorted()
 }
 
 fn add_passed(edit passed: Set<ParticleId>, event: Event, placement: Placement) {
+  claim every id: ParticleId {
+    passed.has(id) == ((old passed).has(id) or passes(event, placement, id))
+  }
+
   for daughter in placement.daughters {
     passed.extend(events.between(event, placement.particle, daughter.particle))
     add_passed(edit passed, event, daughter)
@@ -54,6 +70,15 @@ fn add_passed(edit passed: Set<ParticleId>, event: Event, placement: Placement) 
 // Two placements are the same physical match if they hold the same particles, in whichever places.
 pub spec fn is_same_match(a: Placement, b: Placement) -> Bool {
   every id: ParticleId { places_filled_by(id, a) == places_filled_by(id, b) }
+}
+
+pub spec fn places_filled_below(id: ParticleId, placement: Placement) -> Int {
+  placement.daughters.sum(daughter => places_filled_by(id, daughter))
+}
+
+pub spec fn differ_only_in_top(a: Placement, b: Placement) -> Bool {
+  a.particle != b.particle
+    and every id: ParticleId { places_filled_below(id, a) == places_filled_below(id, b) }
 }
 
 // Whether one of these placements is the same physical match as `real`.
@@ -75,17 +100,27 @@ pub fn Placement.identity(self) -> List<ParticleId> {
   @particles().sorted()
 }
 
+pub spec fn tops_of(placements: [Placement]) -> [ParticleId] {
+  placements.map(placement => placement.particle)
+}
+
 // What it means for particles to fit a pattern.
 pub spec fn fits(event: Event, stops: Stops, pattern: Pattern, placement: Placement) -> Bool {
   particle = event.particles.get(placement.particle) else return false
   declared = pattern.daughters.size
   particle.name == pattern.name
-    and (declared == 0 or pattern.allows_extras or particle.daughters.size == declared)
+    and (declared == 0
+      or final_states.is_final_state(
+        event,
+        stops,
+        pattern,
+        placement.particle,
+        tops_of(placement.daughters),
+      ))
     and placement.daughters.size == declared
     and placement.daughters.all_distinct(daughter => daughter.particle)
     and every i, daughter in placement.daughters {
-      particle.daughters.has(daughter.particle)
-        and fits(event, stops, pattern.daughters[i], daughter)
+      fits(event, stops, pattern.daughters[i], daughter)
     }
 }
 
@@ -106,16 +141,24 @@ pub fn find_at(
     if real.particle == parent and fits(event, stops, pattern, real) { includes(result, real) }
   }
 
+  // Nearly every call ends here, so this is quicker than leaving it to `find_candidates`.
+  if event.particles[parent].name != pattern.name { return [] }
+
   candidates = find_candidates(event, parent, pattern, stops) else return []
   found = if pattern.needs_final_state() {
     fill_from_final_states(event, parent, pattern, stops, candidates)
   } else {
-    fill_places(event, parent, pattern, stops, candidates)
+    filled = fill_places(event, parent, pattern, stops, candidates)
+    prove every placement in filled { fits(event, stops, pattern, placement) } by {
+      plain_filling_fits(event, stops, pattern, candidates, placement)
+    }
+
+    filled
   }
 
   // Places that aren't interchangeable can still trade some particles, as `[a -> b]` and
   // `[a -> b ...]` can, so the same set may have been reached twice.
-  without_repeats(found)
+  if found.size > 1 { without_repeats(found) } else { found }
 }
 
 // Shares out each final state among the places, just as if it were the parent's own daughters.
@@ -126,19 +169,101 @@ fn fill_from_final_states(
   stops: Stops,
   candidates: [List<ParticleId>],
 ) -> List<Placement> {
+  proved require are_candidates(event, stops, parent, pattern, candidates)
+    and pattern.daughters.size > 0
+  claim every found in result {
+    found.particle == parent and fits(event, stops, pattern, found)
+  }
+
+  claim every real: Placement {
+    if real.particle == parent and fits(event, stops, pattern, real) { includes(result, real) }
+  }
+
   suitable = candidates.map(ids => Set.of(ids))
+  states = final_states.list_all(event, parent, pattern, stops, candidates)
   var found = List<Placement>()
-  for state in final_states.list_all(event, parent, pattern, stops, candidates) {
-    if fill_by_name(event, parent, pattern, state) is some(placement) {
-      found.push(placement)
-      continue
+  for at, state in states {
+    invariant every placement in found {
+      placement.particle == parent and fits(event, stops, pattern, placement)
     }
 
-    narrowed = suitable.map(ids => state.filter(id => ids.has(id)))
-    found.append(fill_places(event, parent, pattern, stops, narrowed))
+    invariant every real: Placement {
+      every i in 0..at {
+        if real.particle == parent
+            and fits(event, stops, pattern, real)
+            and final_states.have_same_particles(states[i], tops_of(real.daughters)) {
+          includes(found, real)
+        }
+      }
+    }
+
+    found.append(fill_from(event, parent, pattern, stops, suitable, state))
   }
 
   found
+}
+
+fn fill_from(
+  event: Event,
+  parent: ParticleId,
+  pattern: Pattern,
+  stops: Stops,
+  suitable: [Set<ParticleId>],
+  state: [ParticleId],
+) -> List<Placement> {
+  proved require final_states.is_state_of_size(
+    event, stops, pattern, parent, pattern.daughters.size, state,
+  )
+  proved require event.particles.get(parent)?.name == pattern.name and suitable.size == state.size
+  proved require every real: Placement {
+    if real.particle == parent and fits(event, stops, pattern, real) {
+      every i, daughter in real.daughters { suitable[i].has(daughter.particle) }
+    }
+  }
+
+  claim every found in result {
+    found.particle == parent and fits(event, stops, pattern, found)
+  }
+
+  claim every real: Placement {
+    if real.particle == parent
+        and fits(event, stops, pattern, real)
+        and final_states.have_same_particles(state, tops_of(real.daughters)) {
+      includes(result, real)
+    }
+  }
+
+  if fill_by_name(event, parent, pattern, state) is some(placement) {
+    proof names_fit(event, stops, pattern, state, placement)
+    prove every real: Placement {
+      if real.particle == parent
+          and fits(event, stops, pattern, real)
+          and final_states.have_same_particles(state, tops_of(real.daughters)) {
+        is_same_match(placement, real)
+      }
+    } by {
+      names_make_one_match(event, stops, pattern, placement, real)
+    }
+
+    return [placement]
+  }
+
+  narrowed = suitable.map(ids => state.filter(id => ids.has(id)))
+  filled = fill_places(event, parent, pattern, stops, narrowed)
+  prove every placement in filled { fits(event, stops, pattern, placement) } by {
+    prove every i, top in tops_of(placement.daughters) { narrowed[i].has(top) and state.has(top) }
+    uses_whole_state(event, stops, pattern, parent, state, tops_of(placement.daughters))
+  }
+
+  prove every real: Placement {
+    if real.particle == parent
+        and fits(event, stops, pattern, real)
+        and final_states.have_same_particles(state, tops_of(real.daughters)) {
+      fills(event, stops, pattern, narrowed, real)
+    }
+  }
+
+  filled
 }
 
 // Returns none unless the places are all bare names. A final state is then just one match, so
@@ -149,8 +274,21 @@ fn fill_by_name(
   pattern: Pattern,
   state: [ParticleId],
 ) -> Placement? {
+  proved require state.all_distinct(id => id)
+  claim if result is some(placement) {
+    placement.particle == parent
+      and placement.daughters.size == pattern.daughters.size
+      and are_named(event, pattern, state, placement.daughters)
+  }
+
   var unplaced = copy state, daughters = List<Placement>()
-  for wanted in pattern.daughters {
+  for at, wanted in pattern.daughters {
+    invariant daughters.size == at and are_named(event, pattern, state, daughters)
+    invariant unplaced.all_distinct(id => id)
+    invariant every id in unplaced {
+      state.has(id) and every daughter in daughters { daughter.particle != id }
+    }
+
     if not wanted.daughters.is_empty() { return none }
     index = try unplaced.find_where(id => event.particles[id].name == wanted.name)
     daughters.push(Placement {
@@ -170,12 +308,27 @@ fn fill_places(
   stops: Stops,
   candidates: [List<ParticleId>],
 ) -> List<Placement> {
+  proved require candidates.size == pattern.daughters.size
+  claim every found in result {
+    found.particle == parent and fills(event, stops, pattern, candidates, found)
+  }
+
+  claim every real: Placement {
+    if real.particle == parent and fills(event, stops, pattern, candidates, real) {
+      includes(result, real)
+    }
+  }
+
   // One daughter can have a great many placements, so only list them for a place that it fills in
   // some match.
   usable = assignments.usable_candidates(candidates)
 
   var options = List<List<Placement>>()
   for at, wanted in pattern.daughters {
+    invariant options.size == at and every i in 0..at {
+      are_options(event, stops, usable[i], pattern.daughters[i], options[i])
+    }
+
     invariant every i in 0..at {
       has_every_fit(event, stops, usable[i], pattern.daughters[i], options[i])
     }
@@ -186,11 +339,11 @@ fn fill_places(
     options.push(found)
   }
 
-  proof options_have_tops_first(event, stops, parent, pattern, options)
+  proof options_have_tops_first(event, stops, usable, pattern, options)
 
   // Each daughter of a real match has its like among the options for its place.
   prove every real: Placement {
-    if real.particle == parent and fits(event, stops, pattern, real) {
+    if real.particle == parent and fills(event, stops, pattern, candidates, real) {
       is_made_of(parent, options, real)
     }
   }
@@ -205,24 +358,22 @@ fn without_repeats(take placements: List<Placement>) -> List<Placement> {
   }
 
   placements.sort_by(placement => placement.identity())
+  spec sorted = placements
+  prove every placement in old placements { sorted.has(placement) }
   placements.dedup_by(placement => placement.identity())
-  placements
-}
-
-spec fn are_options(
-  event: Event,
-  stops: Stops,
-  parent: ParticleId,
-  wanted: Pattern,
-  options: [Placement],
-) -> Bool {
-  parent < event.particles.size and every option in options {
-    event.particles[parent].daughters.has(option.particle) and fits(event, stops, wanted, option)
+  prove every placement in sorted {
+    any kept in placements { is_same_match(kept, placement) }
   }
+
+  placements
 }
 
 // Returns whether there's a placement with `parent` at the top. It doesn't list any.
 fn can_place(event: Event, parent: ParticleId, pattern: Pattern, stops: Stops) -> Bool {
+  claim every real: Placement {
+    if real.particle == parent and fits(event, stops, pattern, real) { result }
+  }
+
   candidates = find_candidates(event, parent, pattern, stops) else return false
   not pattern.needs_final_state() or final_states.has_any(event, parent, pattern, stops, candidates)
 }
@@ -235,27 +386,28 @@ fn find_candidates(
   pattern: Pattern,
   stops: Stops,
 ) -> List<List<ParticleId>>? {
-  claim if result is some(candidates) {
-    pattern.accepts(event.particles[parent].name, event.particles[parent].daughters.size)
-      and candidates.size == pattern.daughters.size
-      and every suitable in candidates {
-        every daughter in suitable { event.particles[parent].daughters.has(daughter) }
-      }
-  }
-
+  claim if result is some(candidates) { are_candidates(event, stops, parent, pattern, candidates) }
   claim every real: Placement {
-    if real.particle == parent and fits(event, stops, pattern, real) {
-      result is some(candidates) and assignments.is_filling(candidates, tops_of(real.daughters))
-    }
+    if real.particle == parent and fits(event, stops, pattern, real) { result is not none }
   }
 
   particle = event.particles[parent]
   prove every real: Placement {
     if real.particle == parent and fits(event, stops, pattern, real) {
-      pattern.daughters.size <= particle.daughters.size
+      pattern.accepts(particle.name, particle.daughters.size)
+        and (pattern.may_pass_through
+          or every top in tops_of(real.daughters) { particle.daughters.has(top) })
     }
   } by {
-    pigeonhole(real.daughters, daughter => daughter.particle, particle.daughters)
+    if not pattern.may_pass_through and pattern.daughters.size > 0 {
+      final_states.direct_state_has_daughters(
+        event,
+        stops,
+        pattern,
+        parent,
+        tops_of(real.daughters),
+      )
+    }
   }
 
   if not pattern.accepts(particle.name, particle.daughters.size) { return none }
@@ -274,6 +426,19 @@ fn candidates_among(
   pattern: Pattern,
   stops: Stops,
 ) -> List<List<ParticleId>>? {
+  claim if result is some(candidates) {
+    candidates.size == pattern.daughters.size and every suitable in candidates {
+      every id in suitable { reached.has(id) }
+    }
+  }
+
+  claim every real: Placement {
+    if fits(event, stops, pattern, real)
+        and every top in tops_of(real.daughters) { reached.has(top) } {
+      result is some(candidates) and assignments.is_filling(candidates, tops_of(real.daughters))
+    }
+  }
+
   var candidates = List<List<ParticleId>>()
   for at, wanted in pattern.daughters {
     invariant candidates.size == at
@@ -287,6 +452,13 @@ fn candidates_among(
     }
 
     candidates.push(suitable)
+  }
+
+  prove every real: Placement {
+    if fits(event, stops, pattern, real)
+        and every top in tops_of(real.daughters) { reached.has(top) } {
+      assignments.is_filling(candidates, tops_of(real.daughters))
+    }
   }
 
   if assignments.can_fill(candidates) { candidates } else { none }

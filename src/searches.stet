@@ -10,6 +10,12 @@ pub type Search {
   pub readonly conjugate: Pattern?,
   pub readonly stops: Stops,
 }
+  // Neither the pattern nor its conjugate passes through a particle that could be the other's top.
+  claim if @conjugate is some(mirror) {
+    mirror.daughters.size == @pattern.daughters.size
+      and @stops.blocks(@pattern.name, mirror.name)
+      and @stops.blocks(mirror.name, @pattern.name)
+  }
 
 pub data Match {
   placement: Placement,
@@ -19,6 +25,11 @@ pub data Match {
 // No decay passes through a particle whose name is in `stable`.
 pub fn Search.new(take pattern: Pattern, stable: [Text] = []) -> Search {
   claim result.pattern == old pattern and result.conjugate is none
+  claim every parent: Text {
+    every name: Text {
+      result.stops.blocks(parent, name) == (name == parent or stable.has(name))
+    }
+  }
 
   Search { pattern, conjugate: none, stops: Stops { stable } }
 }
@@ -36,7 +47,26 @@ pub fn Search.with_conjugate(take pattern: Pattern, table: Table, stable: [Text]
       and antiparticles.is_conjugate(table, result.pattern, mirror)
   }
 
+  // Each decay, in the pattern or its conjugate, stops at its parent's name, at the stable names,
+  // and at their antiparticles.
+  claim every parent: Text {
+    every name: Text {
+      if succeeds
+          and result.conjugate is some(mirror)
+          and (result.pattern.has_name(parent) or mirror.has_name(parent)) {
+        result.stops.blocks(parent, name)
+          == any stop in stable + [parent] { name == stop or table.partners.get(stop) == name }
+      }
+    }
+  }
+
   conjugate = table.conjugate(pattern)
+  prove every name: Text {
+    if pattern.has_name(name) or conjugate.has_name(name) { table.partners.has(name) }
+  } by {
+    antiparticles.conjugate_names_are_paired(table, pattern, conjugate, name)
+  }
+
   stops = Stops {
     stable,
     partners: table.partners_of(pattern.names() + conjugate.names() + stable),
@@ -125,13 +155,33 @@ pub proof fn no_particle_fills_two_places(
   require is_real(search, event, found)
   claim found.placement.particles().count_of(id) <= 1
 
-  pattern = if found.is_conjugate and search.conjugate is some(mirror) {
-    mirror
-  } else {
-    search.pattern
-  }
+  placements.fills_at_most_one_place(
+    event,
+    search.stops,
+    pattern_for(search, found),
+    found.placement,
+    id,
+  )
+}
 
-  placements.fills_at_most_one_place(event, search.stops, pattern, found.placement, id)
+pub proof fn no_two_matches_differ_only_in_top(search: Search, event: Event, a: Match, b: Match) {
+  require is_real(search, event, a), is_real(search, event, b), search.pattern.daughters.size > 0
+  claim not placements.differ_only_in_top(a.placement, b.placement)
+
+  if placements.differ_only_in_top(a.placement, b.placement) {
+    placements.one_passes_other_top(
+      event,
+      search.stops,
+      pattern_for(search, a),
+      a.placement,
+      pattern_for(search, b),
+      b.placement,
+    )
+  }
+}
+
+pub spec fn pattern_for(search: Search, found: Match) -> Pattern {
+  if found.is_conjugate and search.conjugate is some(mirror) { mirror } else { search.pattern }
 }
 
 // Keeps the first match for each set of particles. It wouldn't be enough to skip a conjugate that

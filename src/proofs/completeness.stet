@@ -28,8 +28,16 @@ spec fn has_every_top(
   }
 }
 
-spec fn tops_of(placements: [Placement]) -> [ParticleId] {
-  placements.map(placement => placement.particle)
+spec fn are_options(
+  event: Event,
+  stops: Stops,
+  tops: [ParticleId],
+  wanted: Pattern,
+  options: [Placement],
+) -> Bool {
+  every option in options {
+    tops.has(option.particle) and fits(event, stops, wanted, option)
+  }
 }
 
 spec fn is_made_of(parent: ParticleId, options: [List<Placement>], real: Placement) -> Bool {
@@ -55,6 +63,10 @@ spec fn have_tops_first(options: [List<Placement>]) -> Bool {
 proof fn fit_has_top_first(event: Event, stops: Stops, pattern: Pattern, placement: Placement) {
   require fits(event, stops, pattern, placement)
   claim has_top_first(placement)
+
+  prove every id: ParticleId { is_used_properly(event, placement, id) } by {
+    fills_at_most_one_place(event, stops, pattern, placement, id)
+  }
 }
 
 pub proof fn same_match_has_same_top(
@@ -75,13 +87,13 @@ pub proof fn same_match_has_same_top(
 proof fn options_have_tops_first(
   event: Event,
   stops: Stops,
-  parent: ParticleId,
+  usable: [List<ParticleId>],
   pattern: Pattern,
   options: [List<Placement>],
 ) {
-  require options.size == pattern.daughters.size
+  require options.size == pattern.daughters.size, usable.size == options.size
   require every i in 0..options.size {
-    are_options(event, stops, parent, pattern.daughters[i], options[i])
+    are_options(event, stops, usable[i], pattern.daughters[i], options[i])
   }
 
   claim have_tops_first(options)

@@ -29,14 +29,10 @@ proof fn real_top_is_reported(search: Search, event: Event, matches: [Match], id
     placements.same_match_has_same_top(
       event,
       search.stops,
-      pattern_for(search, found),
+      searches.pattern_for(search, found),
       found.placement,
-      pattern_for(search, real),
+      searches.pattern_for(search, real),
       real.placement,
     )
   }
-}
-
-spec fn pattern_for(search: Search, found: Match) -> patterns.Pattern {
-  if found.is_conjugate and search.conjugate is some(mirror) { mirror } else { search.pattern }
 }

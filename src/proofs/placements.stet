@@ -1,73 +1,56 @@
-// Why no particle fills two places: siblings in a placement differ, and in a tree, different
-// siblings have no descendant in common.
+// Why no particle fills two places: of the siblings in a placement, none is at or below another, so
+// in a tree they have no descendant in common.
 part of placements
-
-spec fn parent_of(event: Event, id: ParticleId) -> ParticleId? {
-  parent = try (try event.particles.get(id)).parent
-  if parent < id { parent } else { none }
-}
-
-spec fn is_at_or_below(event: Event, id: ParticleId, top: ParticleId) -> Bool {
-  decreases id
-  claim if result { top <= id }
-
-  id == top or (parent_of(event, id) is some(parent) and is_at_or_below(event, parent, top))
-}
-
-proof fn below_daughter_is_below_parent(
-  event: Event,
-  id: ParticleId,
-  daughter: ParticleId,
-  parent: ParticleId,
-) {
-  require parent_of(event, daughter) == parent, is_at_or_below(event, id, daughter)
-  decreases id
-  claim is_at_or_below(event, id, parent)
-
-  if id != daughter and parent_of(event, id) is some(above) {
-    below_daughter_is_below_parent(event, above, daughter, parent)
-  }
-}
-
-proof fn siblings_share_no_descendant(event: Event, id: ParticleId, a: ParticleId, b: ParticleId) {
-  require parent_of(event, a) == parent_of(event, b)
-  decreases id
-  claim if is_at_or_below(event, id, a) and is_at_or_below(event, id, b) { a == b }
-
-  if parent_of(event, id) is some(above) { siblings_share_no_descendant(event, above, a, b) }
-}
 
 // Whether `id` is absent from a placement, or is there once and belongs to its top's decay.
 spec fn is_used_properly(event: Event, placement: Placement, id: ParticleId) -> Bool {
   count = places_filled_by(id, placement)
-  count == 0 or (count == 1 and is_at_or_below(event, id, placement.particle))
+  count == 0 or (count == 1 and events.is_at_or_below(event, id, placement.particle))
 }
 
-proof fn at_most_one_sibling_uses(
-  event: Event,
-  parent: ParticleId,
-  siblings: [Placement],
-  id: ParticleId,
-) {
+proof fn at_most_one_sibling_uses(event: Event, siblings: [Placement], id: ParticleId) {
   require siblings.all_distinct(sibling => sibling.particle)
   require every sibling in siblings {
-    parent_of(event, sibling.particle) == parent and is_used_properly(event, sibling, id)
+    is_used_properly(event, sibling, id)
+      and every other in siblings { not events.is_below(event, other.particle, sibling.particle) }
   }
 
   decreases siblings.size
 
   spec count = siblings.sum(sibling => places_filled_by(id, sibling))
   claim count == 0
-    or (count == 1 and any sibling in siblings { is_at_or_below(event, id, sibling.particle) })
+    or (count == 1
+      and any sibling in siblings { events.is_at_or_below(event, id, sibling.particle) })
 
   if siblings.last() is some(last) {
     others = siblings[..siblings.size - 1]
-    at_most_one_sibling_uses(event, parent, others, id)
+    at_most_one_sibling_uses(event, others, id)
     prove every other in others {
-      not (is_at_or_below(event, id, other.particle) and is_at_or_below(event, id, last.particle))
+      not (events.is_at_or_below(event, id, other.particle)
+        and events.is_at_or_below(event, id, last.particle))
     } by {
-      siblings_share_no_descendant(event, id, other.particle, last.particle)
+      events.ancestors_are_in_line(event, id, other.particle, last.particle)
     }
+  }
+}
+
+// A decay's daughters are all below its parent, and none of them lies below another.
+pub proof fn daughters_are_apart(
+  event: Event,
+  stops: Stops,
+  pattern: Pattern,
+  placement: Placement,
+) {
+  require fits(event, stops, pattern, placement)
+  claim every daughter in placement.daughters {
+    events.is_below(event, daughter.particle, placement.particle)
+      and every other in placement.daughters {
+        not events.is_below(event, other.particle, daughter.particle)
+      }
+  }
+
+  prove every i, daughter in placement.daughters {
+    tops_of(placement.daughters)[i] == daughter.particle
   }
 }
 
@@ -85,10 +68,11 @@ pub proof fn fills_at_most_one_place(
     fills_at_most_one_place(event, stops, pattern.daughters[i], daughter, id)
   }
 
-  at_most_one_sibling_uses(event, placement.particle, placement.daughters, id)
-  if placement.daughters.first_where(each => is_at_or_below(event, id, each.particle))
+  daughters_are_apart(event, stops, pattern, placement)
+  at_most_one_sibling_uses(event, placement.daughters, id)
+  if placement.daughters.first_where(each => events.is_at_or_below(event, id, each.particle))
       is some(user) {
-    below_daughter_is_below_parent(event, id, user.particle, placement.particle)
+    events.below_is_transitive(event, id, user.particle, placement.particle)
   }
 }
 
@@ -103,4 +87,49 @@ pub proof fn same_match_has_same_identity(
   claim is_same_match(a, b) == (a_ids == b_ids)
 
   if is_same_match(a, b) { permutation_sorted(a_ids, b_ids, (x, y) => x < y) }
+}
+
+// If two placements differ only in their tops, one of them passes through the other's top.
+pub proof fn one_passes_other_top(
+  event: Event,
+  stops: Stops,
+  a_pattern: Pattern,
+  a: Placement,
+  b_pattern: Pattern,
+  b: Placement,
+) {
+  require fits(event, stops, a_pattern, a), fits(event, stops, b_pattern, b)
+  require a_pattern.daughters.size > 0, b_pattern.daughters.size > 0, differ_only_in_top(a, b)
+  claim a_pattern.may_pass(b_pattern.name, stops) or b_pattern.may_pass(a_pattern.name, stops)
+
+  passes_lower_top(event, stops, a_pattern, a, b_pattern, b)
+  passes_lower_top(event, stops, b_pattern, b, a_pattern, a)
+  events.ancestors_are_in_line(event, a.daughters[0].particle, a.particle, b.particle)
+}
+
+proof fn passes_lower_top(
+  event: Event,
+  stops: Stops,
+  a_pattern: Pattern,
+  a: Placement,
+  b_pattern: Pattern,
+  b: Placement,
+) {
+  require fits(event, stops, a_pattern, a), fits(event, stops, b_pattern, b)
+  require a.daughters.size > 0, differ_only_in_top(a, b)
+
+  spec first = a.daughters[0].particle
+  claim events.is_below(event, first, a.particle) and events.is_below(event, first, b.particle)
+  claim if events.is_below(event, b.particle, a.particle) {
+    a_pattern.may_pass(b_pattern.name, stops)
+  }
+
+  daughters_are_apart(event, stops, a_pattern, a)
+  prove places_filled_by(first, a.daughters[0]) > 0
+  prove places_filled_below(first, a) > 0 and places_filled_below(first, b) > 0
+  fills_at_most_one_place(event, stops, b_pattern, b, first)
+  prove events.is_below(event, first, b.particle) and tops_of(a.daughters)[0] == first
+  prove if events.is_below(event, b.particle, a.particle) {
+    final_states.is_passed(event, a.particle, tops_of(a.daughters), b.particle)
+  }
 }
