@@ -93,6 +93,31 @@ pub fn find(tree: [Node], places: [Suits]) -> Family? {
     if is_answer(tree, places, picks) { result is some(family) and includes(family, picks) }
   }
 
+  // Each kind of place multiplies the work, so first ask whether there would be a cut if they were
+  // all of one kind. That's enough to notice a node that can be neither picked nor left over.
+  suits_any = List.filled_by(tree.size, at => places.any(suits => suits[at]))
+  alike = List.filled(places.size, suits_any)
+  prove every picks: List<Size> {
+    if is_answer(tree, places, picks) { is_answer(tree, alike, picks) }
+  }
+
+  if walk(tree, alike) is none { none } else { walk(tree, places) }
+}
+
+fn walk(tree: [Node], places: [Suits]) -> Family? {
+  proved require is_tree(tree)
+    and places.size > 0
+    and every suits in places { suits.size == tree.size }
+  claim every cut: List<Size> {
+    if result is some(family) and families.holds(family.value, cut) {
+      is_cut(tree, cut, 1) and cut.size == places.size
+    }
+  }
+
+  claim every picks: List<Size> {
+    if is_answer(tree, places, picks) { result is some(family) and includes(family, picks) }
+  }
+
   kinds = to_kinds(places)
   var ways_from = List.filled(tree.size + 1, Ways())
   ways_from[tree.size] = first_ways(kinds)

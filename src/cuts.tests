@@ -47,3 +47,9 @@ test "places that all differ aren't tried in every combination" {
   names = "abcdefghijklmnopqrstuvwxyzABCDEFGHIJKLMNOPQRSTUVW"
   expect cuts_of("0{"1".repeat(names.size)}", "X{names}", names, may_leave: names).size == 1
 }
+
+test "a node that can't be left over ends the search, however many ways there are to pick" {
+  wanted = "abcdefghijklmnopqrstuvwxyzABCDEFGHIJKLMNOPQRSTUVW"
+  names = each("X?{wanted}{wanted}", "X{wanted}{wanted}?")
+  expect cuts_of("0{"1".repeat(names.size - 1)}", names, wanted, may_leave: wanted).is_empty()
+}
