@@ -25,6 +25,8 @@ None.
   table is checked first, then those values, and then the patterns.
 - A decay names at least one daughter, so `K+ -> ...` is refused. There's no way to ask that a
   particle doesn't decay.
+- A `Pattern` that's built in code with `only`, but with no `allows_extras` or no daughters, stops
+  the program, since ignoring those names would silently change a count.
 - Patterns are counted separately, so the same particles can count under two of them. Two matches
   may share some particles.
 - `--conjugate` applies to every pattern of the run. A pattern with a particle that the table leaves
@@ -41,4 +43,4 @@ None.
   have already been printed when the run stops.
 - A written pattern may nest 1,000 decays, which keeps it within the stack. Events have no limit.
 - Events are read one at a time, but all of one pattern's matches in one event are held in memory,
-  even with `--counts`. That takes some 400 bytes for a match of five particles.
+  even with `--counts`. That takes some 450 bytes for a match of five particles.

@@ -34,8 +34,8 @@ the events from standard input.
 several. `K_S0 -> pi0 [pi0 -> gamma gamma]` has two matches in one decay if both pi0 decay that way,
 one for each pair of photons. Likewise `B0 -> pi+ ...` has two in a B0 with two pi+.
 
-A mistake in a pattern, the table or an event stops the run with exit code 1, says where it is, and
-prints no counts. A wrong option or a file that can't be read exits with 2.
+A mistake in a pattern, the table, a `--stable` name or an event stops the run with exit code 1,
+says where it is, and prints no counts. A wrong option or a file that can't be read exits with 2.
 
 A slip can make another valid name, as in `D0->K-pi+`, and then it counts 0. So after the counts,
 even with `--counts`, standard error gets a line for each name in a pattern that no event has at any
@@ -46,7 +46,58 @@ depth:
 They go by pattern, and then in the order that the names are written, once for each pattern. With
 `--conjugate`, a name is only missing if its antiparticle is too. Words in comments aren't in an
 event. A rare particle may really be absent, so the exit code stays 0. A run that prints no counts
-gives no warnings.
+gives no warnings. The `--stable` names are warned of in the same way, after the patterns' names.
+
+## Counting a final state
+
+`=>` passes through resonances, and `... only gamma` lets in radiated photons but no other mode.
+
+    out/decays examples/final_states.txt --conjugate examples/antiparticles.txt \
+      'D0 => K- pi+ pi0 ... only gamma'
+
+reads
+
+    D0 -> K- pi+ pi0
+    D0 -> [rho+ -> [pi0 -> gamma gamma] pi+] K-
+    anti-D0 -> [K*+ -> K+ pi0 gamma] pi- gamma
+    D0 -> K- pi+ pi0 [pi0 -> gamma gamma]
+
+and prints
+
+    line 1, pattern 1: D0#0 => K-#1 pi+#2 pi0#3
+    line 2, pattern 1: D0#0 => K-#6 pi+#5 pi0#2 via rho+#1
+    line 3, pattern 1 (conjugate): anti-D0#0 => K+#2 pi-#5 pi0#3 via K*+#1
+    events read: 4
+    matches  conjugates  decays  events  pattern
+          3           1       3       3  1: D0 => K- pi+ pi0 ... only gamma
+
+After `=>`, the daughters may lie at any depth below their parent, but not below one another. The
+particles in between are *passed through*, and are listed after `via`. A decay's *extras* are the
+other direct daughters of its parent and of those particles. An extra goes by its own name, whatever
+becomes of it, so the second pi0 on line 4 isn't two extra photons. Neither extras nor
+passed-through particles are part of a match.
+
+`=>` never passes through a particle with the name of that decay's parent, since generators write
+copies. Nor does it pass through one that's named by `--stable`, which may be repeated and covers
+every pattern. So `--stable K_S0` keeps `D+ -> [K_S0 -> pi+ pi-] pi+` out of `D+ => pi+ pi+ pi-`.
+With `--conjugate`, both rules cover the antiparticle too. Such a particle may still fill a place,
+have its own decay declared, or be an extra.
+
+A copy of a daughter makes a second match, though not a second decay:
+`Z => mu+ mu- ... only gamma` has two in `Z -> mu+ [mu- -> mu- gamma]`, one for each mu-.
+
+## What can be slow
+
+- **Many matches.** Each is listed and held in memory, even with `--counts`. `=>` with `...` picks
+  from all that lies below the parent, and ten pi+ out of twenty make 184,756 matches, in a second
+  or two. Ten out of forty won't fit in memory.
+- **Many different daughters with particles to spare,** after `=>` or with `only`. The work can
+  double with each one, even if nothing matches. Twenty names, each with two particles to choose
+  from, can take 3 seconds and 1 GB. Identical daughters are cheap, and so is depth.
+- **Sibling decays that differ, but fit the same particles.** They're tried in every arrangement, so
+  ten `[a -> b]` beside ten `[a -> b ...]` can take 10 seconds for one match.
+- **Printing matches in a deep event,** since each line lists all that it passes through. `--counts`
+  avoids that.
 
 ## Notation
 
@@ -55,12 +106,14 @@ gives no warnings.
 | `D0 -> K- pi+` | a D0 with exactly these two daughters, whatever becomes of them |
 | `D*+ -> [D0 -> K- pi+] pi+` | a D*+ whose D0 daughter decays in just that way |
 | `J/psi -> mu+ mu- ...` | a J/psi with these daughters and any others. `...` covers only its own decay |
+| `J/psi -> mu+ mu- ... only gamma` | the same, if each of the others has one of the names after `only` |
+| `D0 => K- pi+ pi0` | a D0 that ends up as just these three, directly or through other particles |
 | `pi0` | every pi0 |
 
-An event file has one event on each line, written like a pattern without `...`. The table of
+An event file has one event on each line, written like a pattern without `...` or `=>`. The table of
 antiparticles has a pair on each line, such as `pi+ pi-`, or `pi0 pi0` for a particle that is its
-own. It has to list every particle in the patterns. In both files, lines end with LF or CR LF. A
-file with a bare CR between its lines is refused.
+own. It has to list every particle in the patterns, and each `--stable` one. In both files, lines
+end with LF or CR LF. A file with a bare CR between its lines is refused.
 
 A last line with no line end is read as it stands. **So a file that was cut short there may pass for
 a whole one, and give a false match:** `D0 -> K- pi+ pi0`, cut before the pi0, counts as
@@ -72,15 +125,16 @@ Before anything has begun, any `#` starts a comment, as in `#run 7`. **So a line
 `#Upsilon(4S)` is skipped too.**
 
 Names are compared exactly. A name needs a letter or a digit, and can't contain spaces, control or
-invisible characters, `[`, `]`, `#`, `->`, `...`, or a typeset arrow or ellipsis such as `→` or `…`.
-So `psi(2S)`, `π⁺` and `-211` are all names, and `D0 -> K- + pi+` is refused.
+invisible characters, `[`, `]`, `#`, `->`, `=>`, `...`, or a typeset arrow or ellipsis such as `→`
+or `…`. So `psi(2S)`, `π⁺` and `-211` are all names, and `D0 -> K- + pi+` is refused. `only` is a
+name too, except straight after `...`.
 
 ## The library
 
 Add it to your own Stet project with `stet add THIS_FOLDER lab/decays`, where `lab` is any name.
 
 ```stet
-import lab/decays { Event, Search }
+import lab/decays { Event, Pattern, Search }
 import lab/decays/notation
 
 fn main() {
@@ -95,12 +149,28 @@ fn main() {
     // The particles come in the pattern's order, so this prints [0, 2, 1] true.
     Console.print("{found.placement.particles()} {found.is_conjugate}")
   }
+
+  // This is `D0 => K- pi+ pi0 ... only gamma`.
+  final_state = Pattern {
+    name: "D0",
+    daughters: ["K-", "pi+", "pi0"].map(name => Pattern { name }),
+    may_pass_through: true,
+    allows_extras: true,
+    only: ["gamma"],
+  }
+
+  resonant = notation.parse_event("D0 -> [rho+ -> pi+ pi0] K- gamma")
+  for found in Search.new(final_state, stable: ["K_S0"]).find(resonant) {
+    // This prints [0, 4, 2, 3] via [1].
+    Console.print("{found.placement.particles()} via {found.placement.passed_through(resonant)}")
+  }
 }
 ```
 
 `Search.new(pattern)` leaves out the conjugate. A `Pattern` and a `Table` can be built without
 text too, and `Counts` adds up the columns above: its `find_and_add(search, event)` counts an
-event's matches and returns them.
+event's matches and returns them. `Search.with_conjugate` takes `stable` too. A `Pattern` with `only`
+needs `allows_extras` and at least one daughter.
 
 ## What's proved, and what's tested
 
@@ -111,6 +181,12 @@ Proved of the library, for every event, pattern and table, whenever the call ret
 - A match is marked as a conjugate just when its particles don't fit the pattern as it's written.
 - No two of those matches hold the same particles.
 - No particle fills two places in one match.
+- No daughter of a matched decay lies below another. Every particle below its parent is passed
+  through, or is at or below a daughter or an extra that the decay allows.
+- No two matches of a declared decay differ only in their top particle.
+- A search's `=>` stops at just the parent's name and the stable names, and at their antiparticles
+  if conjugates are wanted.
+- `passed_through` has just the particles between a match's parents and their daughters.
 - `Counts.find_and_add` adds to each of the four counts just what the table above says, for its
   event. `Counts.add_event` adds up the list that it's given, and trusts that to be one event's
   matches.
@@ -120,22 +196,23 @@ Proved of the library, for every event, pattern and table, whenever the call ret
 
 Proved of the command:
 - It only writes up its counts once the event file has been read to the end, with no failed read,
-  and with no line, pattern or table refused.
+  and with no line, pattern, table or stable name refused.
 - Its list of a pattern's missing names has just those that are in none of the events that the list
-  was given, once each. With a table, an event that has the antiparticle counts too.
+  was given, once each. With a table, an event that has the antiparticle counts too. The same goes
+  for its list of missing stable names.
 - It only goes on to the warnings once it has written up the counts with no failed write, and then
   its exit code is 0.
 
 Where the proofs stop:
-- "Fits" means `fits` in src/placements.stet, which is short enough to read. That it means what the
-  notation above says is tested, by the model below.
+- "Fits" means `fits` in src/placements.stet, with `is_final_state` in src/final_states.stet, which
+  are short enough to read. They share `may_pass` and `may_leave`, in src/patterns.stet, with the
+  search. That they mean what the notation above says is tested, by the model below.
 - They start from an event, a pattern and a table, and not from their text. So that the readers
   refuse all that they don't understand is only tested.
 - They don't say that a call returns. One with a vast number of matches can run out of time or
   memory, and a pattern that's built in code can be too deep for the stack. An index or a count that
   went out of range would be caught at run time, and stop the program.
-- Nor do they say how long it takes. Sibling decays that differ only in their `...` are tried in
-  every arrangement, so ten `[a -> b]` beside ten `[a -> b ...]` can take 10 seconds for one match.
+- Nor do they say how long it takes.
 
 Only tested:
 - Reading the notation. The readers of events, patterns and tables are compared with a separate
@@ -145,9 +222,11 @@ Only tested:
   are tried by example.
 - The order of the matches and of their particles. The search and its counts are compared with a
   brute-force model on all small trees of two charged species below a neutral root, and on 3,000
-  larger ones with shuffled daughters.
-- That the command gives every line to every pattern and to the list of missing names, and prints
-  what it found, in order. Its counts and warnings are compared with that model's on generated
-  files. The printed matches, the other messages and the exit codes are tried by example.
+  larger ones with shuffled daughters. So are `=>`, `only`, stable names and what's passed through,
+  on those small trees and 10,000 larger ones.
+- That the command gives every line and stable name to every pattern and to the list of missing
+  names, and prints what it found, in order. Its counts and its patterns' warnings are compared with
+  that model's on generated files. The printed matches with their arrows, the other messages and the
+  exit codes are tried by example.
 - That the search drops dead ends early, and only looks into a daughter for a place that it can
   have. Both only affect its speed.

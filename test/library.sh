@@ -11,4 +11,8 @@ stet new analysis tool empty
 cd analysis
 stet add "$library" lab/decays
 awk '/^```/ { is_code = ($0 == "```stet"); next } is_code' "$library/README.md" > src/main.stet
-[ "$(stet run src/main.stet)" = '[0, 2, 1] true' ]
+stet run src/main.stet > printed
+diff - printed <<'END'
+[0, 2, 1] true
+[0, 4, 2, 3] via [1]
+END
