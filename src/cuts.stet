@@ -97,9 +97,6 @@ pub fn find(tree: [Node], places: [Suits]) -> Family? {
   // all of one kind. That's enough to notice a node that can be neither picked nor left over.
   suits_any = List.filled_by(tree.size, at => places.any(suits => suits[at]))
   alike = List.filled(places.size, suits_any)
-  prove every picks: List<Size> {
-    if is_answer(tree, places, picks) { is_answer(tree, alike, picks) }
-  }
 
   if walk(tree, alike) is none { none } else { walk(tree, places) }
 }
@@ -169,7 +166,6 @@ fn first_ways(kinds: [Kind]) -> Ways {
   start = Progress { open: kinds.map(kind => kind.place_count), passes_parent: false }
   var ways = Ways()
   ways[start] = families.of_empty_list()
-  prove is_start(kinds, start) and has_way(ways, start, [])
   ways
 }
 
@@ -219,12 +215,6 @@ fn ways_by_picking(kinds: [Kind], at: Size, after: Ways) -> Ways {
 
   var ways = Ways()
   for index, kind in kinds {
-    invariant every made: Progress {
-      every cut: List<Size> {
-        has_way(ways, made, cut) == picks_for_any(kinds, index, after, at, made, cut)
-      }
-    }
-
     if kind.suits[at] { add_picking(edit ways, after, at, index) }
   }
 
@@ -253,7 +243,6 @@ fn add_picking(edit ways: Ways, after: Ways, at: Size, kind: Size) {
     var open = copy progress.open
     open[kind] -= 1
     picked = Progress { open, passes_parent: true }
-    prove every made: Progress { fills_one(progress, kind, made) == (made == picked) }
     add(edit ways, picked, families.with_first(at, family))
   }
 }

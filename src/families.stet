@@ -55,20 +55,8 @@ fn follow(branch: Branch, edit lists: List<List<Size>>, edit pending: List<Branc
   }
 
   match branch.rest.value {
-    :end => {
-      prove every items: List<Size> { branch.has(items) == (items == branch.start) }
-      lists.push(branch.start)
-    }
-    :item(first, rest) => {
-      longer = Branch { start: branch.start + [first], rest }
-      prove every items: List<Size> { branch.has(items) == longer.has(items) } by {
-        prove if branch.start.size < items.size {
-          items[branch.start.size..][1..] == items[longer.start.size..]
-        }
-      }
-
-      pending.push(longer)
-    }
+    :end => lists.push(branch.start)
+    :item(first, rest) => pending.push(Branch { start: branch.start + [first], rest })
     :either(a, b) => {
       pending.push(Branch { start: branch.start, rest: a })
       pending.push(Branch { start: branch.start, rest: b })

@@ -64,8 +64,6 @@ pub proof fn nothing_is_unaccounted_for(
   if events.parent_of(event, id) is some(above) and above != parent {
     nothing_is_unaccounted_for(event, stops, pattern, parent, tops, above)
   }
-
-  prove events.is_at_or_below(event, id, id)
 }
 
 pub spec fn have_same_particles(a: [ParticleId], b: [ParticleId]) -> Bool {
@@ -87,7 +85,6 @@ pub fn reachable(
 
   outline = outlines.of_decay(event, parent, pattern, stops)
   reached = outline[1..].map(entry => entry.particle)
-  prove every at in 1..outline.size { reached[at - 1] == outline[at].particle }
   prove every tops: List<ParticleId> {
     every top in tops {
       if is_final_state(event, stops, pattern, parent, tops) { reached.has(top) }
@@ -116,9 +113,7 @@ pub fn has_any(
   }
 
   outline = outlines.of_decay(event, parent, pattern, stops)
-  found = find_cuts(event, pattern, outline, candidates)
-  prove are_cuts(event, stops, pattern, parent, outline, candidates, found)
-  found is not none
+  find_cuts(event, pattern, outline, candidates) is not none
 }
 
 // Returns the final states that have a candidate for each place, each in the event's order.
@@ -143,14 +138,10 @@ pub fn list_all(
 
   outline = outlines.of_decay(event, parent, pattern, stops)
   found = find_cuts(event, pattern, outline, candidates)
-  prove are_cuts(event, stops, pattern, parent, outline, candidates, found)
   family = found else return []
   listed = Set.of(families.list_all(family)).keys()
   states = listed.map(cut => particles_at(outline, cut))
   prove every cut: List<Size> { listed.has(cut) == families.holds(family.value, cut) }
-  prove every i in 0..listed.size {
-    listed.has(listed[i]) and are_at(outline, listed[i], states[i])
-  }
 
   prove every tops: List<ParticleId> {
     if is_found(outline, found, tops) {

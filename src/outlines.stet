@@ -106,8 +106,6 @@ pub fn of_decay(event: Event, top: ParticleId, pattern: Pattern, stops: Stops) -
     outline.push(entry)
     _ = pending.pop()
     pending.extend(below)
-    prove is_step(done, waiting, below, outline, pending)
-    proof step_keeps_order(done, waiting, below, outline, pending)
     proof step_keeps_outline(event, top, pattern, stops, done, waiting, below, outline, pending)
   }
 
@@ -136,7 +134,6 @@ pub fn to_tree(event: Event, pattern: Pattern, outline: [Entry]) -> List<Node> {
   claim is_tree_of(event, pattern, outline, result)
 
   ends = find_ends(outline)
-  proof ends_nest(outline, ends)
   List.filled_by(outline.size, at => Node {
     parent: outline[at].parent,
     end: ends[at],
@@ -157,11 +154,10 @@ fn find_ends(outline: [Entry]) -> List<Size> {
 
     var end: Size = at + 1
     while end < outline.size and outline[end].parent == at {
+      // Each pass jumps over one daughter and its descendants.
       invariant at < end <= outline.size
         and every below in at + 1..end { outline[below].parent >= at }
-      invariant end == outline.size or outline[end].parent <= at
 
-      prove is_end(outline, end, ends[end])
       end = ends[end]
     }
 

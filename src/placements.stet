@@ -183,10 +183,6 @@ fn fill_from_final_states(
   states = final_states.list_all(event, parent, pattern, stops, candidates)
   var found = List<Placement>()
   for at, state in states {
-    invariant every placement in found {
-      placement.particle == parent and fits(event, stops, pattern, placement)
-    }
-
     invariant every real: Placement {
       every i in 0..at {
         if real.particle == parent
@@ -282,8 +278,7 @@ fn fill_by_name(
   }
 
   var unplaced = copy state, daughters = List<Placement>()
-  for at, wanted in pattern.daughters {
-    invariant daughters.size == at and are_named(event, pattern, state, daughters)
+  for wanted in pattern.daughters {
     invariant unplaced.all_distinct(id => id)
     invariant every id in unplaced {
       state.has(id) and every daughter in daughters { daughter.particle != id }
@@ -359,7 +354,6 @@ fn without_repeats(take placements: List<Placement>) -> List<Placement> {
 
   placements.sort_by(placement => placement.identity())
   spec sorted = placements
-  prove every placement in old placements { sorted.has(placement) }
   placements.dedup_by(placement => placement.identity())
   prove every placement in sorted {
     any kept in placements { is_same_match(kept, placement) }
@@ -452,13 +446,6 @@ fn candidates_among(
     }
 
     candidates.push(suitable)
-  }
-
-  prove every real: Placement {
-    if fits(event, stops, pattern, real)
-        and every top in tops_of(real.daughters) { reached.has(top) } {
-      assignments.is_filling(candidates, tops_of(real.daughters))
-    }
   }
 
   if assignments.can_fill(candidates) { candidates } else { none }

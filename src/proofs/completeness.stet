@@ -63,10 +63,6 @@ spec fn have_tops_first(options: [List<Placement>]) -> Bool {
 proof fn fit_has_top_first(event: Event, stops: Stops, pattern: Pattern, placement: Placement) {
   require fits(event, stops, pattern, placement)
   claim has_top_first(placement)
-
-  prove every id: ParticleId { is_used_properly(event, placement, id) } by {
-    fills_at_most_one_place(event, stops, pattern, placement, id)
-  }
 }
 
 pub proof fn same_match_has_same_top(

@@ -301,64 +301,13 @@ proof fn walk_starts(tree: [Node], places: [Suits], kinds: [Kind], ways: Ways) {
   require is_tree(tree), are_kinds(places, kinds), are_first_ways(kinds, ways)
   claim are_ways(tree, places, kinds, tree.size, ways)
 
-  prove are_sound(tree, places.size, tree.size, ways)
   prove every picks: List<Size> {
     every made: Progress {
       if is_answer(tree, places, picks) and is_start(kinds, made) and has_way(ways, made, []) {
         is_filed(tree, places, kinds, picks, tree.size, ways, made)
       }
     }
-  } by {
-    prove every kind in kinds {
-      kind.place_count == open_before(places, picks, places.size, kind.suits, tree.size)
-    } by {
-      open_at_ends(places, picks, places.size, kind.suits, tree.size)
-    }
   }
-}
-
-// What comes after a node's descendants is its next sibling, or else is outside its parent.
-proof fn after_descendants(tree: [Node], at: Int) {
-  require is_tree(tree), 1 <= at < tree.size
-  claim tree[at].end <= tree[tree[at].parent].end
-  claim is_followed(tree, at) == (tree[at].end < tree[tree[at].parent].end)
-  claim every later in tree[at].end..tree.size {
-    tree[later].parent < at or tree[later].parent >= tree[at].end
-  }
-}
-
-proof fn picking_is_sound(tree: [Node], at: Int, cut: [Size]) {
-  require is_tree(tree),
-    1 <= at < tree.size,
-    cut.size > 0,
-    cut[0] == at,
-    is_cut(tree, cut[1..], tree[at].end)
-  claim is_cut(tree, cut, at) and passes_parent_of(tree, cut, at)
-
-  after_descendants(tree, at)
-  prove every i in 1..cut.size { cut[i] == cut[1..][i - 1] and cut[i] >= tree[at].end }
-  prove every other in at..tree[at].end { not is_passed(tree, cut, other) }
-  prove every other in tree[at].end..tree.size {
-    is_passed(tree, cut, other) == is_passed(tree, cut[1..], other)
-  }
-}
-
-proof fn passing_is_sound(tree: [Node], at: Int, cut: [Size]) {
-  require is_tree(tree), 1 <= at < tree.size, tree[at].end > at + 1
-  require is_cut(tree, cut, at + 1), passes_parent_of(tree, cut, at + 1)
-  claim is_cut(tree, cut, at) and passes_parent_of(tree, cut, at)
-
-  prove tree[at + 1].parent == at
-}
-
-proof fn leaving_is_sound(tree: [Node], at: Int, cut: [Size]) {
-  require is_tree(tree), 1 <= at < tree.size, tree[at].may_leave, is_cut(tree, cut, tree[at].end)
-  claim is_cut(tree, cut, at)
-  claim passes_parent_of(tree, cut, at)
-    == (is_followed(tree, at) and passes_parent_of(tree, cut, tree[at].end))
-
-  after_descendants(tree, at)
-  prove every other in at..tree[at].end { not is_passed(tree, cut, other) }
 }
 
 proof fn extension_is_sound(
@@ -388,32 +337,8 @@ proof fn extension_is_sound(
         }
       } by {
         prove is_sound(tree, count, tree[at].end, earlier, cut[1..])
-        picking_is_sound(tree, at, cut)
       }
-    } else if tree[at].end > at + 1 and made.passes_parent and has_way(next, made, cut) {
-      prove is_sound(tree, count, at + 1, made, cut)
-      passing_is_sound(tree, at, cut)
-    } else {
-      prove every earlier: Progress {
-        if leaves_after(earlier, after, is_followed(tree, at), made, cut) {
-          is_sound(tree, count, at, made, cut)
-        }
-      } by {
-        prove is_sound(tree, count, tree[at].end, earlier, cut)
-        leaving_is_sound(tree, at, cut)
-      }
-    }
-  }
-}
-
-proof fn next_is_met(tree: [Node], picks: [Size], at: Int) {
-  require is_tree(tree), 1 <= at < tree.size, is_met(tree, picks, at)
-  claim is_met(tree, picks, tree[at].end)
-
-  after_descendants(tree, at)
-  if tree[at].end < tree.size {
-    spec above = tree[tree[at].end].parent
-    prove above <= tree[at].parent and tree[tree[at].parent].end <= tree[above].end
+    } else if tree[at].end > at + 1 and made.passes_parent and has_way(next, made, cut) {}
   }
 }
 
@@ -437,7 +362,6 @@ proof fn picking_is_kept(
 
   if picks.find_where(pick => pick == at) is some(place)
       and kinds.find_where(each => each.suits == places[place]) is some(kind) {
-    prove not has_pick(picks, at + 1, tree[at].end)
     prove every i in 0..kinds.size {
       earlier.open[i]
         == open_before(places, picks, places.size, kinds[i].suits, at)
@@ -454,9 +378,6 @@ proof fn picking_is_kept(
 
     spec cut = picked_in(picks, at, tree.size)
     no_pick_keeps_list(picks, at + 1, tree[at].end, tree.size)
-    prove cut.size > 0 and cut[0] == at and cut[1..] == picked_in(picks, tree[at].end, tree.size)
-    prove picks_after(earlier, kind, after, at, made, cut)
-    prove picks_for(kind, after, at, made, cut)
     prove picks_for_any(kinds, kinds.size, after, at, made, cut)
     prove is_filed(tree, places, kinds, picks, at, ways, made)
   }
@@ -479,14 +400,6 @@ proof fn passing_is_kept(
   require not picks.has(at), is_passed(tree, picks, at)
   require is_filed(tree, places, kinds, picks, at + 1, next, made)
   claim is_filed(tree, places, kinds, picks, at, ways, made)
-
-  prove tree[at].end > at + 1 and tree[at + 1].parent == at
-  prove made.passes_parent and passes_parent_of(tree, picks, at)
-  prove every i in 0..kinds.size {
-    made.open[i] == open_before(places, picks, places.size, kinds[i].suits, at)
-  } by {
-    no_pick_keeps_open(places, picks, places.size, kinds[i].suits, at, at + 1)
-  }
 }
 
 proof fn leaving_is_kept(
@@ -507,22 +420,16 @@ proof fn leaving_is_kept(
   require is_filed(tree, places, kinds, picks, tree[at].end, after, earlier)
   claim is_kept(tree, places, kinds, picks, at, ways)
 
-  after_descendants(tree, at)
   spec made = Progress {
     open: earlier.open,
     passes_parent: is_followed(tree, at) and earlier.passes_parent,
   }
 
-  prove made.passes_parent == passes_parent_of(tree, picks, at)
   prove every i in 0..kinds.size {
     made.open[i] == open_before(places, picks, places.size, kinds[i].suits, at)
-  } by {
-    no_pick_keeps_open(places, picks, places.size, kinds[i].suits, at, tree[at].end)
   }
 
   no_pick_keeps_list(picks, at, tree[at].end, tree.size)
-  prove leaves_after(earlier, after, is_followed(tree, at), made, picked_in(picks, at, tree.size))
-  prove is_filed(tree, places, kinds, picks, at, ways, made)
 }
 
 proof fn walk_goes_on(
@@ -549,8 +456,6 @@ proof fn walk_goes_on(
     }
   } by {
     if is_passed(tree, picks, at) {
-      prove tree[at].end > at + 1 and tree[at + 1].parent == at
-      prove is_kept(tree, places, kinds, picks, at + 1, next)
       prove every made: Progress {
         if is_filed(tree, places, kinds, picks, at + 1, next, made) {
           is_kept(tree, places, kinds, picks, at, ways)
@@ -559,8 +464,6 @@ proof fn walk_goes_on(
         passing_is_kept(tree, places, kinds, picks, at, next, after, ways, made)
       }
     } else {
-      next_is_met(tree, picks, at)
-      prove is_kept(tree, places, kinds, picks, tree[at].end, after)
       prove every earlier: Progress {
         if is_filed(tree, places, kinds, picks, tree[at].end, after, earlier) {
           is_kept(tree, places, kinds, picks, at, ways)
@@ -589,7 +492,6 @@ proof fn dead_ends_lose_nothing(
   require are_ways(tree, places, kinds, at, ways), is_narrowed(ways, supply, kept)
   claim are_ways(tree, places, kinds, at, kept)
 
-  prove are_sound(tree, places.size, at, kept)
   prove every picks: List<Size> {
     every made: Progress {
       if is_answer(tree, places, picks) and is_filed(tree, places, kinds, picks, at, ways, made) {
@@ -621,26 +523,19 @@ proof fn walk_ends(tree: [Node], places: [Suits], kinds: [Kind], ways: Ways, fin
     }
   }
 
-  prove finished.open.sum() == 0
-  prove are_sound(tree, places.size, 1, ways)
   prove every picks: List<Size> {
     if is_answer(tree, places, picks) {
       ways.get(finished) is some(family) and includes(family, picks)
     }
   } by {
-    prove 1 <= picks[0] < tree.size and tree[1].parent == 0
-    prove is_kept(tree, places, kinds, picks, 1, ways)
     prove every made: Progress {
       if is_filed(tree, places, kinds, picks, 1, ways, made) { made == finished }
     } by {
       prove every i in 0..kinds.size { made.open[i] == 0 } by {
         open_at_ends(places, picks, places.size, kinds[i].suits, tree.size)
       }
-
-      prove made.open == finished.open
     }
 
-    prove has_way(ways, finished, picked_in(picks, 1, tree.size))
     prove every at: Size { picked_in(picks, 1, tree.size).has(at) == picks.has(at) } by {
       picked_in_has_picks(picks, 1, tree.size, at)
     }

@@ -73,7 +73,6 @@ proof fn uses_whole_state(
     and final_states.is_final_state(event, stops, pattern, parent, tops)
 
   pigeonhole(tops, top => top, state)
-  final_states.order_is_ignored(event, stops, pattern, parent, state, tops)
 }
 
 // Whether these are different particles of the state, for the pattern's first few bare names.
@@ -110,9 +109,6 @@ proof fn names_fit(
     and final_states.have_same_particles(state, tops_of(placement.daughters))
 
   uses_whole_state(event, stops, pattern, placement.particle, state, tops_of(placement.daughters))
-  prove every i, daughter in placement.daughters {
-    fits(event, stops, pattern.daughters[i], daughter)
-  }
 }
 
 proof fn names_count_once(daughters: [Placement], id: ParticleId) {
@@ -142,8 +138,6 @@ proof fn names_make_one_match(
   }
 
   prove every id: ParticleId { places_filled_by(id, a) == places_filled_by(id, b) } by {
-    prove tops_of(a.daughters).has(id) == tops_of(b.daughters).has(id)
     names_count_once(a.daughters, id)
-    names_count_once(b.daughters, id)
   }
 }

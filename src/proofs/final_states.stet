@@ -90,7 +90,6 @@ proof fn descendants_follow(
     == (above <= at < tree[above].end)
 
   if at > 0 {
-    prove outlines.is_reached(event, parent, pattern, stops, outline, outline[at])
     descendants_follow(event, stops, pattern, parent, outline, tree, above, tree[at].parent)
   }
 }
@@ -110,8 +109,6 @@ proof fn is_listed(
   decreases id
   claim outlines.lists(outline, id)
 
-  prove events.is_below(event, id, parent) and outlines.lists(outline, parent)
-
   if events.parent_of(event, id) is some(above) and above != parent {
     prove every top in tops {
       if events.is_at_or_below(event, top, id) { events.is_below(event, top, above) }
@@ -119,7 +116,6 @@ proof fn is_listed(
       events.below_is_transitive(event, top, id, above)
     }
 
-    prove is_passed(event, parent, tops, above)
     is_listed(event, stops, pattern, parent, outline, tops, above)
   }
 }
@@ -137,8 +133,6 @@ proof fn ancestor_is_listed(
   require parent <= id, events.is_below(event, outline[at].particle, id)
   decreases outline[at].particle
   claim outlines.lists(outline, id) and outlines.is_open(event, parent, pattern, stops, id)
-
-  prove outlines.is_reached(event, parent, pattern, stops, outline, outline[at])
 
   if outline[outline[at].parent].particle != id {
     ancestor_is_listed(event, stops, pattern, parent, outline, outline[at].parent, id)
@@ -191,8 +185,6 @@ proof fn leaves_alike(
       and not cut.has(at)
       and not cuts.is_passed(tree, cut, at))
 
-  prove outlines.is_reached(event, parent, pattern, stops, outline, outline[at])
-
   passes_alike(event, stops, pattern, parent, outline, tree, cut, tops, at)
   if tree[at].parent > 0 {
     passes_alike(event, stops, pattern, parent, outline, tree, cut, tops, tree[at].parent)
@@ -236,8 +228,6 @@ proof fn cut_is_final_state(
   prove every id, particle in event.particles {
     if is_extra(event, parent, tops, id) { pattern.may_leave(particle.name) }
   } by {
-    prove outlines.lists(outline, parent)
-    prove outlines.lists(outline, id) and id != parent
     leaves_alike(event, stops, pattern, parent, outline, tree, cut, tops, position_of(outline, id))
   }
 }
@@ -259,7 +249,6 @@ proof fn final_state_is_cut(
   claim cuts.is_cut(tree, cut, 1)
 
   prove every at in cut { 1 <= at < tree.size and not cuts.is_passed(tree, cut, at) } by {
-    prove events.is_below(event, outline[at].particle, parent)
     passes_alike(event, stops, pattern, parent, outline, tree, cut, tops, at)
   }
 
@@ -275,13 +264,6 @@ proof fn final_state_is_cut(
 proof fn picks_are_found(outline: [Entry], found: Family?, picks: [Size], tops: [ParticleId]) {
   require are_at(outline, picks, tops), found is some(family) and cuts.includes(family, picks)
   claim is_found(outline, found, tops)
-
-  prove every cut: List<Size> {
-    if have_same_particles(cut, picks) { are_at(outline, cut, tops) }
-  } by {
-    prove every at in cut { picks.has(at) }
-    prove every at in picks { cut.has(at) }
-  }
 }
 
 proof fn cut_decides_particles(outline: [Entry], cut: [Size], a: [ParticleId], b: [ParticleId]) {
@@ -340,10 +322,7 @@ proof fn cuts_are_final_states(
       is_listed(event, stops, pattern, parent, outline, tops, tops[i])
     }
 
-    prove are_at(outline, picks, tops)
     final_state_is_cut(event, stops, pattern, parent, outline, tree, picks, tops)
-    prove cuts.is_answer(tree, places, picks)
-    prove found is some(family) and cuts.includes(family, picks)
     picks_are_found(outline, found, picks, tops)
   }
 }
@@ -384,18 +363,8 @@ pub proof fn direct_state_has_daughters(
     tops.size == daughters.size
   }
 
-  prove every id: ParticleId { not is_passed(event, parent, tops, id) }
-  prove every top in tops { daughters.has(top) } by {
-    if events.parent_of(event, top) is some(above) {
-      prove not is_passed(event, parent, tops, above) and above == parent
-    }
-  }
-
   pigeonhole(tops, top => top, daughters)
-  if not pattern.allows_extras {
-    prove every id in daughters { not is_extra(event, parent, tops, id) and tops.has(id) }
-    pigeonhole(daughters, id => id, tops)
-  }
+  if not pattern.allows_extras { pigeonhole(daughters, id => id, tops) }
 }
 
 pub proof fn daughters_are_final_state(
@@ -415,9 +384,4 @@ pub proof fn daughters_are_final_state(
   claim is_final_state(event, stops, pattern, parent, tops)
 
   pigeonhole(tops, top => top, daughters)
-  prove every top in tops {
-    events.parent_of(event, top) == parent and events.is_below(event, top, parent)
-  }
-
-  prove every id: ParticleId { not is_passed(event, parent, tops, id) }
 }

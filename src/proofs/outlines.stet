@@ -31,17 +31,6 @@ spec fn is_step(
     and every entry in below { entry.parent == done.size }
 }
 
-proof fn step_keeps_order(
-  done: [Entry],
-  waiting: [Entry],
-  below: [Entry],
-  outline: [Entry],
-  pending: [Entry],
-) {
-  require is_in_order(done, waiting), is_step(done, waiting, below, outline, pending)
-  claim is_in_order(outline, pending)
-}
-
 proof fn step_keeps_outline(
   event: Event,
   top: ParticleId,
@@ -65,34 +54,10 @@ proof fn step_keeps_outline(
   }
 
   claim is_partial(event, top, pattern, stops, outline, pending)
-
-  prove not lists(done, moved) and top < moved
-  prove every id: ParticleId { lists(outline, id) == (lists(done, id) or id == moved) }
-  prove every entry in below {
-    not lists(done, entry.particle) and not lists(waiting, entry.particle)
-  }
-
-  prove every i in 0..waiting.size - 1 {
-    pending[i] == waiting[i] and lists(pending, waiting[i].particle)
-  }
-
-  prove every i in 0..below.size {
-    pending[waiting.size - 1 + i] == below[i] and lists(pending, below[i].particle)
-  }
 }
 
 spec fn is_end(outline: [Entry], at: Int, end: Int) -> Bool {
   0 <= at < end <= outline.size
     and (end == outline.size or outline[end].parent < at)
     and every below in at + 1..end { outline[below].parent >= at }
-}
-
-proof fn ends_nest(outline: [Entry], ends: [Size]) {
-  require is_preorder(outline),
-    ends.size == outline.size,
-    every at in 0..outline.size { is_end(outline, at, ends[at]) }
-  claim every at in 1..outline.size { outline[at].parent < at and at < ends[outline[at].parent] }
-  claim every at in 0..outline.size {
-    every below in at + 1..ends[at] { ends[below] <= ends[at] }
-  }
 }

@@ -48,10 +48,6 @@ pub proof fn daughters_are_apart(
         not events.is_below(event, other.particle, daughter.particle)
       }
   }
-
-  prove every i, daughter in placement.daughters {
-    tops_of(placement.daughters)[i] == daughter.particle
-  }
 }
 
 pub proof fn fills_at_most_one_place(
@@ -124,12 +120,6 @@ proof fn passes_lower_top(
     a_pattern.may_pass(b_pattern.name, stops)
   }
 
-  daughters_are_apart(event, stops, a_pattern, a)
-  prove places_filled_by(first, a.daughters[0]) > 0
   prove places_filled_below(first, a) > 0 and places_filled_below(first, b) > 0
   fills_at_most_one_place(event, stops, b_pattern, b, first)
-  prove events.is_below(event, first, b.particle) and tops_of(a.daughters)[0] == first
-  prove if events.is_below(event, b.particle, a.particle) {
-    final_states.is_passed(event, a.particle, tops_of(a.daughters), b.particle)
-  }
 }
