@@ -12,6 +12,9 @@ fn tree_of(depths: Str, names: Str, may_leave: Str) -> List<Node> {
 
 // Each node and each place is a letter.
 fn cuts_of(depths: Str, names: Str, wanted: Str, may_leave: Str = "") -> List<List<Size>> {
+  // As in any outline and decay, there's a root, a name for each node, and at least one place.
+  require depths.size > 0, names.size == depths.size, wanted.size > 0
+
   places = wanted.bytes.map(place => names.bytes.map(name => name == place))
   family = find(tree_of(depths, names, may_leave), places) else return []
   families.list_all(family).sorted()
