@@ -8,7 +8,8 @@ None.
    pattern lists its daughters in.
 2. Every match that I'm given really fits my pattern, or its conjugate if I asked for that.
 3. The same particles are never counted twice, whether by swapping identical daughters, by reaching
-   them in another way, or by conjugating a pattern that is its own mirror image.
+   them in another way, by conjugating a pattern that is its own mirror image, or by totaling
+   patterns that overlap.
 4. No particle fills two places in one match.
 5. Conjugation swaps every particle at every depth as my table says, and changes nothing else.
 6. I never get counts from a file that was only partly understood.
@@ -19,6 +20,9 @@ None.
 9. No daughter of a matched decay lies below another, and the decay leaves nothing over but the
    extras that I allowed.
 10. No two matches of a declared decay differ only in their top particle.
+11. The total is the same whatever order I give the patterns in.
+12. With one pattern, the total has that pattern's counts.
+13. Asking for a total changes no match, no warning and no other count.
 
 ## Other rules
 - A `--stable` value is a name and nothing else, so one with a space or a comment is refused. The
@@ -27,8 +31,10 @@ None.
   particle doesn't decay.
 - A `Pattern` that's built in code with `only`, but with no `allows_extras` or no daughters, stops
   the program, since ignoring those names would silently change a count.
-- Patterns are counted separately, so the same particles can count under two of them. Two matches
+- Each pattern's row is counted separately, so the same particles can count in two rows. Two matches
   may share some particles.
+- The total counts a set of particles, a top particle or an event once, however many patterns find
+  it. A match is a conjugate there only if it fits none of the patterns as written.
 - `--conjugate` applies to every pattern of the run. A pattern with a particle that the table leaves
   out is refused, since guessing that it's its own antiparticle would silently lose matches.
 - The table may repeat a pair, but not give a particle two antiparticles.
@@ -43,4 +49,5 @@ None.
   have already been printed when the run stops.
 - A written pattern may nest 1,000 decays, which keeps it within the stack. Events have no limit.
 - Events are read one at a time, but all of one pattern's matches in one event are held in memory,
-  even with `--counts`. That takes some 450 bytes for a match of five particles.
+  even with `--counts`. That takes some 450 bytes for a match of five particles. `--total` also
+  holds the particles of every pattern's matches, until the end of that event.
