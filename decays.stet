@@ -9,6 +9,7 @@ import ./src/counts
 import ./src/events
 import ./src/patterns
 import ./src/placements
+import ./src/pools
 import ./src/searches
 import ./src/stops
 
@@ -31,3 +32,4 @@ pub type Match = searches.Match
 pub type Placement = placements.Placement
 
 pub type Counts = counts.Counts
+pub type Pool = pools.Pool

@@ -1,4 +1,4 @@
-// Adds up one search's matches over many events.
+// Adds up matches over many events.
 import ./events { Event, ParticleId }
 import ./placements
 import ./searches { Match, Search }
@@ -86,4 +86,12 @@ pub fn Counts.add_event(edit self, matches: [Match]) {
   @conjugates += matches.count(found => found.is_conjugate)
   @decays += tops.size
   if not matches.is_empty() { @events += 1 }
+}
+
+// Adds the counts of other events. To total several searches of the same event, use a Pool.
+pub fn Counts.add(edit self, other: Counts) {
+  @matches += other.matches
+  @conjugates += other.conjugates
+  @decays += other.decays
+  @events += other.events
 }
