@@ -1,6 +1,6 @@
-// decays EVENTS PATTERN... [--conjugate TABLE] [--stable NAME]... [--counts]
+// decays EVENTS PATTERN... [--conjugate TABLE] [--stable NAME]... [--counts] [--total]
 import cli
-import decays { Counts, Event, Search, Table }
+import decays { Counts, Event, Pool, Search, Table }
 import io
 import system
 import unicode
@@ -16,6 +16,7 @@ data Options {
   conjugate: cli.File?,  // also find charge conjugates, by this table of antiparticles
   stable: List<Text>,    // a particle that `=>` never passes through
   counts: Bool,          // print only the counts
+  total: Bool,           // end the counts with a row for all the patterns together
 }
 
 type Patterns = List<Text> where it.size > 0
@@ -29,7 +30,7 @@ Options is cli.Cli {
 
 // Counts are only made once the whole file has been read, with no line, pattern, table or stable
 // name refused.
-claim before summary(_, _) {
+claim before summary(_, _, _) {
   io.Reader.each_line returned _
     and read_event never failed
     and read_table never failed
@@ -114,13 +115,19 @@ fn read_event(line: [u8], file_name: Str, line_number: Int) -> Event? {
   }
 }
 
-fn summary(event_count: Int, queries: [Query]) -> Text {
+fn row(counts: Counts, label: Str) -> List<Text> {
+  Counts { matches, conjugates, decays, events } = counts
+  ["{matches}", "{conjugates}", "{decays}", "{events}", label]
+}
+
+fn summary(event_count: Int, queries: [Query], total: Counts?) -> Text {
   var rows: List<List<Text>> = [["matches", "conjugates", "decays", "events", "pattern"]]
   for index, query in queries {
-    Counts { matches, conjugates, decays, events } = query.counts
     pattern = notation.format_pattern(query.search.pattern)
-    rows.push(["{matches}", "{conjugates}", "{decays}", "{events}", "{index + 1}: {pattern}"])
+    rows.push(row(query.counts, "{index + 1}: {pattern}"))
   }
+
+  if total is some(counts) { rows.push(row(counts, "total")) }
 
   "events read: {event_count}\n{unicode.format_table(rows, [:right, :right, :right, :right, :left])}"
 }
@@ -133,14 +140,17 @@ fn run(options: Options, print: fn([u8]) fails io.Error) -> Watchlist {
   check_stable(options.stable, table)
   var queries = read_queries(options.patterns, table, options.stable)
   var line_number = 0, event_count = 0
+  var total: Counts? = if options.total { Counts {} } else { none }
   var watchlist = Watchlist.new(queries.map(query => query.search.pattern), table, options.stable)
   io.reader_or_stdin(options.events.path()).each_line(line => {
     line_number += 1
     event = read_event(line, options.events.text(), line_number) else return
     event_count += 1
     watchlist.cross_off(event)
+    var pool = Pool.new()
     for index, edit query in queries {
       matches = query.counts.find_and_add(query.search, event)
+      if options.total { pool.add(matches) }
       if options.counts { continue }
 
       for found in matches {
@@ -149,9 +159,11 @@ fn run(options: Options, print: fn([u8]) fails io.Error) -> Watchlist {
         print("line {line_number}, pattern {index + 1}{mark}: {particles}\n")
       }
     }
+
+    if edit total is some(counts) { counts.add(pool.counts()) }
   })
 
-  print(summary(event_count, queries))
+  print(summary(event_count, queries, total))
   watchlist
 }
 
