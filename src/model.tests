@@ -154,7 +154,19 @@ fn Fillings.counts(self, event: [Node]) -> Counts {
 }
 
 pub fn expected_counts(pattern: [Node], events: [List<Node>], run: Run) -> Counts {
-  by_event = events.map(event => Fillings.of(pattern, event, run).counts(event))
+  expected_total([pattern], events, run)
+}
+
+// Counts the fillings of all the patterns as if they were one pattern's.
+pub fn expected_total(patterns: [List<Node>], events: [List<Node>], run: Run) -> Counts {
+  by_event = events.map(event => {
+    by_pattern = patterns.map(pattern => Fillings.of(pattern, event, run))
+    Fillings {
+      direct: by_pattern.flat_map(fillings => fillings.direct),
+      mirrored: by_pattern.flat_map(fillings => fillings.mirrored),
+    }.counts(event)
+  })
+
   Counts {
     matches: by_event.sum(counted => counted.matches),
     conjugates: by_event.sum(counted => counted.conjugates),

@@ -49,3 +49,18 @@ expect_matches 0 'X => a a ...'
 
 echo "X -> a $(repeat 'g ' 100000) b" > events
 expect_matches 100000 'X => a g b ... only g'
+
+# Checks the four counts of some patterns' total in the file events.
+expect_total() {
+  expected="$1 total"
+  shift
+  "$PROGRAM" events --counts --total --conjugate table "$@" > out
+  actual=$(awk 'END { print $1, $2, $3, $4, $5 }' out)
+  [ "$actual" = "$expected" ] || { echo "expected $expected, but got $actual"; exit 1; }
+}
+
+repeat 'X -> g [X -> pi- pi+]\n' 500000 > events
+expect_total '2000000 500000 1000000 500000' 'X -> pi+ pi-' 'X -> pi+ ...' 'X -> g X' 'X => g X'
+
+echo "X -> $(repeat 'g ' 1000)" > events
+expect_total '500500 0 1 1' 'X -> g g ...' 'X -> g ...' 'X -> g g ...'

@@ -597,3 +597,30 @@ test "the counts of final states agree with the model" (seed: u64, wants_conjuga
     expect counts_in(run_command(arguments, input: input)) == expected
   })
 }
+
+test "the total of overlapping patterns agrees with the model, and changes nothing else" (
+  seed: u64,
+  wants_conjugate: Bool,
+) with scenarios {
+  // The patterns are all taken from one event, so they often share particles.
+  var rng = random.new(seed)
+  trees = List.filled_by(6, _ => model.random_cascade(edit rng))
+  wanted = List.filled_by(rng.between(1, 6), _ => model.random_deep_pattern(trees[0], edit rng))
+  stable = model.some_species(0.2, edit rng)
+  input = random_layout(trees.map(tree => model.written(tree)), edit rng)
+  Counts { matches, conjugates, decays, events } =
+    model.expected_total(wanted, trees, model.Run { wants_conjugate, stable })
+
+  var arguments = if wants_conjugate { "-c table -" } else { "-" }
+  if rng.chance(0.5) { arguments.add(" --counts") }
+  for species in stable { arguments.add(" --stable {species.text}") }
+  for pattern in wanted { arguments.add(" '{model.written(pattern)}'") }
+
+  with_tool(() => {
+    write_file("table", model.table_text)
+    plain = run_command(arguments, input: input)
+    totaled = run_command("--total {arguments}", input: input)
+    expect counts_in(totaled) == counts_in(plain) + ["{matches} {conjugates} {decays} {events}"]
+    expect totaled.stdout.starts_with(plain.stdout) and totaled.stderr == plain.stderr
+  })
+}
