@@ -90,6 +90,11 @@ pub fn Counts.add_event(edit self, matches: [Match]) {
 
 // Adds the counts of other events. To total several searches of the same event, use a Pool.
 pub fn Counts.add(edit self, other: Counts) {
+  claim @matches == old @matches + other.matches
+  claim @conjugates == old @conjugates + other.conjugates
+  claim @decays == old @decays + other.decays
+  claim @events == old @events + other.events
+
   @matches += other.matches
   @conjugates += other.conjugates
   @decays += other.decays

@@ -1,7 +1,10 @@
 // Takes several searches' matches in one event together, so that what they share counts once.
 import ./counts { Counts }
 import ./events { Event, ParticleId }
+import ./placements
 import ./searches { Match, Search }
+
+part proofs/pools
 
 // A particle is only known by its position, so each event needs a pool of its own.
 pub type Pool {
@@ -9,20 +12,98 @@ pub type Pool {
   pub readonly as_written: Set<List<ParticleId>>,  // Those that fit some pattern as it's written.
   pub readonly tops: Set<ParticleId>,
 }
+  claim every ids in @as_written { @matches.has(ids) }
 
 pub fn Pool.new() -> Pool { Pool { matches: Set(), as_written: Set(), tops: Set() } }
 
+// Whether these particles, in ascending order, fit the search's pattern or its conjugate.
+pub spec fn is_match(search: Search, event: Event, ids: [ParticleId]) -> Bool {
+  any real: Match {
+    searches.is_real(search, event, real) and placements.is_identity_of(ids, real.placement)
+  }
+}
+
+pub spec fn is_match_as_written(search: Search, event: Event, ids: [ParticleId]) -> Bool {
+  any real: Match {
+    searches.is_real(search, event, real)
+      and not real.is_conjugate
+      and placements.is_identity_of(ids, real.placement)
+  }
+}
+
+// Whether a pool has every real match of these searches, and nothing else.
+pub spec fn is_pool_of(pool: Pool, modes: [Search], event: Event) -> Bool {
+  (every ids: List<ParticleId> {
+    pool.matches.has(ids) == any search in modes { is_match(search, event, ids) }
+  })
+    and (every ids: List<ParticleId> {
+      pool.as_written.has(ids) == any search in modes { is_match_as_written(search, event, ids) }
+    })
+    and every id: ParticleId {
+      pool.tops.has(id) == any search in modes { counts.tops_a_match(search, event, id) }
+    }
+}
+
 // Runs each search on the event, and pools the matches.
 pub fn Pool.of(modes: [Search], event: Event) -> Pool {
+  claim is_pool_of(result, modes, event)
+
   var pool = Pool.new()
-  for search in modes { pool.add(search.find(event)) }
+  for at, search in modes {
+    invariant is_pool_of(pool, modes[..at], event)
+
+    matches = search.find(event)
+    prove every ids: List<ParticleId> {
+      is_match(search, event, ids) == lists(matches, ids)
+        and is_match_as_written(search, event, ids) == lists_as_written(matches, ids)
+    } by {
+      real_match_is_listed(search, event, matches, ids)
+    }
+
+    prove every id: ParticleId {
+      counts.tops_a_match(search, event, id) == counts.has_top(matches, id)
+    } by {
+      counts.real_top_is_reported(search, event, matches, id)
+    }
+
+    pool.add(matches)
+  }
+
   pool
+}
+
+pub spec fn lists(matches: [Match], ids: [ParticleId]) -> Bool {
+  any found in matches { placements.is_identity_of(ids, found.placement) }
+}
+
+pub spec fn lists_as_written(matches: [Match], ids: [ParticleId]) -> Bool {
+  any found in matches {
+    not found.is_conjugate and placements.is_identity_of(ids, found.placement)
+  }
 }
 
 // Adds matches that were already found in this pool's event.
 pub fn Pool.add(edit self, matches: [Match]) {
+  claim every ids: List<ParticleId> {
+    @matches.has(ids) == ((old @matches).has(ids) or lists(matches, ids))
+  }
+
+  claim every ids: List<ParticleId> {
+    @as_written.has(ids) == ((old @as_written).has(ids) or lists_as_written(matches, ids))
+  }
+
+  claim every id: ParticleId {
+    @tops.has(id) == ((old @tops).has(id) or counts.has_top(matches, id))
+  }
+
   for found in matches {
     identity = found.placement.identity()
+    prove every ids: List<ParticleId> {
+      placements.is_identity_of(ids, found.placement) == (ids == identity)
+    } by {
+      placements.same_match_has_same_identity(found.placement, ids, found.placement, identity)
+    }
+
     @matches.add(identity)
     if not found.is_conjugate { @as_written.add(identity) }
     @tops.add(found.placement.particle)
@@ -31,6 +112,14 @@ pub fn Pool.add(edit self, matches: [Match]) {
 
 // Returns what this event adds to a total.
 pub fn Pool.counts(self) -> Counts {
+  claim result.matches == @matches.size and result.decays == @tops.size
+  claim result.conjugates == @matches.keys().count(ids => not @as_written.has(ids))
+  claim result.events == min(@matches.size, 1)
+
+  spec direct = @matches.keys().filter(ids => @as_written.has(ids))
+  proof pigeonhole(direct, ids => ids, @as_written.keys())
+  proof pigeonhole(@as_written.keys(), ids => ids, direct)
+
   Counts {
     matches: @matches.size,
     conjugates: @matches.size - @as_written.size,

@@ -14,7 +14,7 @@ proof fn counts_each_top_once(matches: [Match], tops: [ParticleId], end: Particl
   pigeonhole(counted, id => id, listed)
 }
 
-proof fn real_top_is_reported(search: Search, event: Event, matches: [Match], id: Int) {
+pub proof fn real_top_is_reported(search: Search, event: Event, matches: [Match], id: Int) {
   require lists_each_once(search, event, matches)
   claim tops_a_match(search, event, id) == has_top(matches, id)
 
