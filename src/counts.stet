@@ -34,6 +34,10 @@ pub spec fn tops_a_match(search: Search, event: Event, id: Int) -> Bool {
 // Searches one event, and counts and returns its matches.
 pub fn Counts.find_and_add(edit self, search: Search, event: Event) -> List<Match> {
   claim lists_each_once(search, event, result) and @matches == old @matches + result.size
+  claim every found in result {
+    found.is_conjugate == not searches.fits_as_written(search, event, found.placement)
+  }
+
   claim @conjugates
     == old @conjugates
       + result.count(found => not searches.fits_as_written(search, event, found.placement))

@@ -53,19 +53,7 @@ pub fn Pool.of(modes: [Search], event: Event) -> Pool {
     invariant is_pool_of(pool, modes[..at], event)
 
     matches = search.find(event)
-    prove every ids: List<ParticleId> {
-      is_match(search, event, ids) == lists(matches, ids)
-        and is_match_as_written(search, event, ids) == lists_as_written(matches, ids)
-    } by {
-      real_match_is_listed(search, event, matches, ids)
-    }
-
-    prove every id: ParticleId {
-      counts.tops_a_match(search, event, id) == counts.has_top(matches, id)
-    } by {
-      counts.real_top_is_reported(search, event, matches, id)
-    }
-
+    proof real_matches_are_listed(search, event, matches)
     pool.add(matches)
   }
 
@@ -82,6 +70,20 @@ pub spec fn lists_as_written(matches: [Match], ids: [ParticleId]) -> Bool {
   }
 }
 
+pub spec fn are_new(pool: Pool, matches: [Match]) -> Bool {
+  (every ids in pool.matches { not lists(matches, ids) }) and every i in 0..matches.size {
+    every j in 0..i {
+      not placements.is_same_match(matches[i].placement, matches[j].placement)
+    }
+  }
+}
+
+pub spec fn has_grown_by(before: Pool, after: Pool, matches: [Match]) -> Bool {
+  after.matches.size == before.matches.size + matches.size
+    and after.as_written.size
+      == before.as_written.size + matches.size - matches.count(found => found.is_conjugate)
+}
+
 // Adds matches that were already found in this pool's event.
 pub fn Pool.add(edit self, matches: [Match]) {
   claim every ids: List<ParticleId> {
@@ -96,7 +98,12 @@ pub fn Pool.add(edit self, matches: [Match]) {
     @tops.has(id) == ((old @tops).has(id) or counts.has_top(matches, id))
   }
 
-  for found in matches {
+  // Matches that are all new add as much as they would to their own counts.
+  claim if are_new(old self, matches) { has_grown_by(old self, self, matches) }
+
+  for at, found in matches {
+    invariant if are_new(old self, matches) { has_grown_by(old self, self, matches[..at]) }
+
     identity = found.placement.identity()
     prove every ids: List<ParticleId> {
       placements.is_identity_of(ids, found.placement) == (ids == identity)
@@ -126,4 +133,37 @@ pub fn Pool.counts(self) -> Counts {
     decays: @tops.size,
     events: if @matches.is_empty() { 0 } else { 1 },
   }
+}
+
+// Neither the order of the searches nor a repeated one changes the total.
+pub proof fn order_is_ignored(a: [Search], a_pool: Pool, b: [Search], b_pool: Pool, event: Event) {
+  require every search in a {
+    any other in b { identical(search, other) }
+  }
+
+  require every search in b {
+    any other in a { identical(search, other) }
+  }
+
+  require is_pool_of(a_pool, a, event), is_pool_of(b_pool, b, event)
+  claim a_pool.counts() == b_pool.counts()
+
+  same_members_count_alike(a_pool, b_pool)
+}
+
+// The total of one search has that search's own counts. This only exists to be proved.
+pub fn one_search_keeps_its_counts(search: Search, event: Event) -> Bool {
+  claim result
+
+  var own = Counts {}, pool = Pool.new()
+  matches = own.find_and_add(search, event)
+  pool.add(matches)
+  proof real_matches_are_listed(search, event, matches)
+  proof counts.counts_each_top_once(matches, pool.tops.keys(), event.particles.size)
+  prove own.conjugates == matches.count(found => found.is_conjugate)
+  prove pool.counts() == own
+
+  searched = Pool.of([search], event)
+  proof same_members_count_alike(pool, searched)
+  pool.counts() == own and searched.counts() == own
 }

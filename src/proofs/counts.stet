@@ -1,7 +1,7 @@
 // Why the count of decays is the number of particles that are at the top of a real match.
 part of counts
 
-proof fn counts_each_top_once(matches: [Match], tops: [ParticleId], end: ParticleId) {
+pub proof fn counts_each_top_once(matches: [Match], tops: [ParticleId], end: ParticleId) {
   require tops.all_distinct(top => top)
   require every top in tops { top < end and has_top(matches, top) }
   require every found in matches { tops.has(found.placement.particle) }
