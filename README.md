@@ -86,11 +86,38 @@ have its own decay declared, or be an extra.
 A copy of a daughter makes a second match, though not a second decay:
 `Z => mu+ mu- ... only gamma` has two in `Z -> mu+ [mu- -> mu- gamma]`, one for each mu-.
 
+## A total for several modes
+
+`--total` ends the counts with a row for all the patterns together.
+
+    out/decays examples/modes.txt --counts --total 'J/psi -> e+ e-' 'J/psi -> mu+ mu-'
+
+reads
+
+    J/psi -> e+ e-
+    J/psi -> mu- mu+
+    X -> [J/psi -> mu+ mu-] [J/psi -> e- e+]
+    J/psi -> pi+ pi- pi0
+
+and prints
+
+    events read: 4
+    matches  conjugates  decays  events  pattern
+          2           0       2       2  1: J/psi -> e+ e-
+          2           0       2       2  2: J/psi -> mu+ mu-
+          4           0       4       3  total
+
+**The total can be less than the sum of the rows,** since its columns mean what they do in any row.
+Line 3 has both modes, and is one event. Likewise, particles that fit two patterns are one match,
+and a particle at the top of two patterns' matches is one decay. A match is a conjugate in the total
+only if it fits none of the patterns as they're written.
+
 ## What can be slow
 
 - **Many matches.** Each is listed and held in memory, even with `--counts`. `=>` with `...` picks
   from all that lies below the parent, and ten pi+ out of twenty make 184,756 matches, in a second
-  or two. Ten out of forty won't fit in memory.
+  or two. Ten out of forty won't fit in memory. `--total` also keeps the particles of every
+  pattern's matches until the end of their event.
 - **Many different daughters with particles to spare,** after `=>` or with `only`. The work can
   double with each one, even if nothing matches. Twenty names, each with two particles to choose
   from, can take 3 seconds and 1 GB. Identical daughters are cheap, and so is depth.
@@ -134,7 +161,7 @@ name too, except straight after `...`.
 Add it to your own Stet project with `stet add THIS_FOLDER lab/decays`, where `lab` is any name.
 
 ```stet
-import lab/decays { Event, Pattern, Search }
+import lab/decays { Counts, Event, Pattern, Pool, Search }
 import lab/decays/notation
 
 fn main() {
@@ -164,6 +191,12 @@ fn main() {
     // This prints [0, 4, 2, 3] via [1].
     Console.print("{found.placement.particles()} via {found.placement.passed_through(resonant)}")
   }
+
+  // Both searches find the same particles in the first event, so this prints 2 matches in 2 events.
+  modes = [search, Search.with_conjugate(notation.parse_pattern("D0 => K- pi+ ..."), table)]
+  var total = Counts {}
+  for collision in [event, resonant] { total.add(Pool.of(modes, collision).counts()) }
+  Console.print("{total.matches} matches in {total.events} events")
 }
 ```
 
@@ -171,6 +204,10 @@ fn main() {
 text too, and `Counts` adds up the columns above: its `find_and_add(search, event)` counts an
 event's matches and returns them. `Search.with_conjugate` takes `stable` too. A `Pattern` with `only`
 needs `allows_extras` and at least one daughter.
+
+A `Pool` takes several searches' matches in one event together, as `--total` does. `Pool.of` runs the
+searches. If you already have their matches, `add` each list to a `Pool.new()`. Each event needs a
+pool of its own, since particles are only known by their positions.
 
 ## What's proved, and what's tested
 
@@ -190,6 +227,11 @@ Proved of the library, for every event, pattern and table, whenever the call ret
 - `Counts.find_and_add` adds to each of the four counts just what the table above says, for its
   event. `Counts.add_event` adds up the list that it's given, and trusts that to be one event's
   matches.
+- `Pool.of` has just the sets of particles that fit any of its searches, those of them that fit a
+  pattern as it's written, and the particles at their tops. Its `counts` count each of those once,
+  and `Counts.add` adds them to a total. `Pool.add` trusts its list to be from the pool's event.
+- A pool's counts are the same in any order of the searches, and if one is repeated. With one
+  search, they're that search's own counts.
 - A conjugate has every name swapped as the table says, at every depth, and nothing else changed.
   Conjugating fails just when the table lacks a name, and doing it twice gives the pattern back.
 - Adding a daughter to an event, or a pair to a table, adds that and changes nothing else.
@@ -228,5 +270,8 @@ Only tested:
   names, and prints what it found, in order. Its counts and its patterns' warnings are compared with
   that model's on generated files. The printed matches with their arrows, the other messages and the
   exit codes are tried by example.
+- That `--total` pools every pattern's matches in each event, and changes nothing else that's
+  printed. On generated files, its row is compared with the model's, and the rest with a run without
+  it.
 - That the search drops dead ends early, and only looks into a daughter for a place that it can
   have. Both only affect its speed.

@@ -15,4 +15,5 @@ stet run src/main.stet > printed
 diff - printed <<'END'
 [0, 2, 1] true
 [0, 4, 2, 3] via [1]
+2 matches in 2 events
 END
