@@ -103,12 +103,23 @@ pub fn Pool.add(edit self, matches: [Match]) {
 
   for at, found in matches {
     invariant if are_new(old self, matches) { has_grown_by(old self, self, matches[..at]) }
+    invariant every ids: List<ParticleId> {
+      @matches.has(ids) == ((old @matches).has(ids) or lists(matches[..at], ids))
+    }
 
     identity = found.placement.identity()
     prove every ids: List<ParticleId> {
       placements.is_identity_of(ids, found.placement) == (ids == identity)
     } by {
       placements.same_match_has_same_identity(found.placement, ids, found.placement, identity)
+    }
+
+    // A new match isn't among those that came before it, so each set that takes it grows by one.
+    prove if are_new(old self, matches) { not @matches.has(identity) } by {
+      prove lists(matches, identity)
+      prove every earlier in matches[..at] {
+        not placements.is_identity_of(identity, earlier.placement)
+      }
     }
 
     @matches.add(identity)
