@@ -49,9 +49,7 @@ pub fn Pool.of(modes: [Search], event: Event) -> Pool {
   claim is_pool_of(result, modes, event)
 
   var pool = Pool.new()
-  for at, search in modes {
-    invariant is_pool_of(pool, modes[..at], event)
-
+  for search in modes {
     matches = search.find(event)
     proof real_matches_are_listed(search, event, matches)
     pool.add(matches)
@@ -102,6 +100,7 @@ pub fn Pool.add(edit self, matches: [Match]) {
   claim if are_new(old self, matches) { has_grown_by(old self, self, matches) }
 
   for at, found in matches {
+    // The pool has taken in the matches that come before this one.
     invariant if are_new(old self, matches) { has_grown_by(old self, self, matches[..at]) }
     invariant every ids: List<ParticleId> {
       @matches.has(ids) == ((old @matches).has(ids) or lists(matches[..at], ids))
@@ -115,12 +114,7 @@ pub fn Pool.add(edit self, matches: [Match]) {
     }
 
     // A new match isn't among those that came before it, so each set that takes it grows by one.
-    prove if are_new(old self, matches) { not @matches.has(identity) } by {
-      prove lists(matches, identity)
-      prove every earlier in matches[..at] {
-        not placements.is_identity_of(identity, earlier.placement)
-      }
-    }
+    prove if are_new(old self, matches) { not @matches.has(identity) }
 
     @matches.add(identity)
     if not found.is_conjugate { @as_written.add(identity) }

@@ -28,6 +28,7 @@ proof fn same_members_count_alike(a: Pool, b: Pool) {
   claim a.matches.size == b.matches.size and a.as_written.size == b.as_written.size
   claim a.tops.size == b.tops.size
 
+  // Each set is no larger than its counterpart.
   pigeonhole(a.matches.keys(), ids => ids, b.matches.keys())
   pigeonhole(b.matches.keys(), ids => ids, a.matches.keys())
   pigeonhole(a.as_written.keys(), ids => ids, b.as_written.keys())
