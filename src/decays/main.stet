@@ -141,13 +141,13 @@ fn run(options: Options, print: fn([u8]) fails io.Error) -> Watchlist {
   var queries = read_queries(options.patterns, table, options.stable)
   var line_number = 0, event_count = 0
   var total: Counts? = if options.total { Counts {} } else { none }
+  var pool = Pool.new()  // This holds one event's matches, and is only used for a total.
   var watchlist = Watchlist.new(queries.map(query => query.search.pattern), table, options.stable)
   io.reader_or_stdin(options.events.path()).each_line(line => {
     line_number += 1
     event = read_event(line, options.events.text(), line_number) else return
     event_count += 1
     watchlist.cross_off(event)
-    var pool = Pool.new()
     for index, edit query in queries {
       matches = query.counts.find_and_add(query.search, event)
       if options.total { pool.add(matches) }
@@ -160,7 +160,7 @@ fn run(options: Options, print: fn([u8]) fails io.Error) -> Watchlist {
       }
     }
 
-    if edit total is some(counts) { counts.add(pool.counts()) }
+    if edit total is some(counts) { counts.add(replace(edit pool, Pool.new()).counts()) }
   })
 
   print(summary(event_count, queries, total))
