@@ -35,6 +35,8 @@ None.
   may share some particles.
 - The total counts a set of particles, a top particle or an event once, however many patterns find
   it. A match is a conjugate there only if it fits none of the patterns as written.
+- Rule 10 is about one pattern. In `Z -> [J/psi -> e+ e-]`, `Z => e+ e-` and `J/psi -> e+ e-` find two
+  different decays, and the total counts both.
 - `--conjugate` applies to every pattern of the run. A pattern with a particle that the table leaves
   out is refused, since guessing that it's its own antiparticle would silently lose matches.
 - The table may repeat a pair, but not give a particle two antiparticles.

@@ -28,6 +28,10 @@ test "a match inside another pattern's match is a decay of its own" {
   expect total_of([chain, "D0 -> K- pi+"], [chain]) == "2 0 2 1"
 }
 
+test "two parents with one final state are two decays" {
+  expect total_of(["D*+ => K- pi+", "D0 -> K- pi+"], ["D*+ -> [D0 -> K- pi+]"]) == "2 0 2 1"
+}
+
 test "a match is only a conjugate if it fits no pattern as written" {
   expect total_of(["D0 -> K- pi+", "anti-D0 -> K+ pi-"], ["anti-D0 -> K+ pi-"]) == "1 0 1 1"
   expect total_of(["D0 -> K- pi+", "anti-D0 -> K+ ..."], ["anti-D0 -> K+ pi-"]) == "2 1 1 1"
