@@ -224,28 +224,29 @@ Proved of the library, for every event, pattern and table, whenever the call ret
 - A search's `=>` stops at just the parent's name and the stable names, and at their antiparticles
   if conjugates are wanted.
 - `passed_through` has just the particles between a match's parents and their daughters.
-- `Counts.find_and_add` adds to each of the four counts just what the table above says, for its
-  event. `Counts.add_event` adds up the list that it's given, and trusts that to be one event's
-  matches.
-- `Pool.of` has just the sets of particles that fit any of its searches, those of them that fit a
-  pattern as it's written, and the particles at their tops. Its `counts` count each of those once,
-  and `Counts.add` adds them to a total. `Pool.add` trusts its list to be from the pool's event.
-- A pool's counts are the same in any order of the searches, and if one is repeated. With one
-  search, they're that search's own counts.
+- `Counts.find_and_add` adds one event's matches, conjugates, decays and events to the counts, just
+  as those columns are defined under "The command".
+- `Pool.of(searches, event).counts()` gives the same four counts for all the searches together. A
+  match, a decay or an event counts once, however many searches find it. A match is a conjugate just
+  when it fits none of the patterns as they're written. `Counts.add` adds the counts to a total.
+- A pool's counts don't change if its searches are reordered or repeated. With one search, they're
+  that search's own counts.
 - A conjugate has every name swapped as the table says, at every depth, and nothing else changed.
   Conjugating fails just when the table lacks a name, and doing it twice gives the pattern back.
 - Adding a daughter to an event, or a pair to a table, adds that and changes nothing else.
 
 Proved of the command:
-- It only writes up its counts once the event file has been read to the end, with no failed read,
-  and with no line, pattern, table or stable name refused.
-- Its list of a pattern's missing names has just those that are in none of the events that the list
-  was given, once each. With a table, an event that has the antiparticle counts too. The same goes
-  for its list of missing stable names.
-- It only goes on to the warnings once it has written up the counts with no failed write, and then
-  its exit code is 0.
+- It makes no table of counts unless the event file was read to the end, with no failed read, and no
+  line, pattern, table or stable name was refused.
+- A pattern's name is listed as missing just when none of the events that were checked has it, or
+  has its antiparticle if there's a table. It's listed once.
+- It gives no warnings unless it has made the table of counts, and no write to standard output has
+  failed. Its exit code is then 0.
 
 Where the proofs stop:
+- They don't cover what the command prints. That it prints the library's matches, counts and total,
+  and warns of the missing names, is only tested.
+- `Counts.add_event` and `Pool.add` trust you to give them matches from just one event.
 - "Fits" means `fits` in src/placements.stet, with `is_final_state` in src/final_states.stet, which
   are short enough to read. They share `may_pass` and `may_leave`, in src/patterns.stet, with the
   search. That they mean what the notation above says is tested, by the model below.
@@ -268,8 +269,8 @@ Only tested:
   on those small trees and 10,000 larger ones.
 - That the command gives every line and stable name to every pattern and to the list of missing
   names, and prints what it found, in order. Its counts and its patterns' warnings are compared with
-  that model's on generated files. The printed matches with their arrows, the other messages and the
-  exit codes are tried by example.
+  that model's on generated files. The printed matches with their arrows, the warnings of `--stable`
+  names, the other messages and the exit codes are tried by example.
 - That `--total` pools every pattern's matches in each event, and changes nothing else that's
   printed. On generated files, its row is compared with the model's, and the rest with a run without
   it.
