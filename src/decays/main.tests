@@ -507,6 +507,28 @@ test "a missing file or argument exits with 2" with scenarios {
   })
 }
 
+test "a second table is refused, even if it's the same one or the first doesn't exist"
+    with scenarios {
+  tables = each(
+    "--conjugate table --conjugate table",
+    "-c table --conjugate=other",
+    "--conjugate absent -c table",
+    "-ctable -cother",
+  )
+  with_tool(() => {
+    write_file("other", "D0 D0\nK+ K-\npi+ pi-\n")
+    expect run_command("events 'D0 -> K- pi+' {tables}")
+      == refusal("--conjugate was given twice (see --help)", 2)
+  })
+}
+
+test "--counts and --total may be repeated" with scenarios {
+  with_tool(() => {
+    outcome = run_command("events 'D0 -> K- pi+' -c table --counts --counts --total --total")
+    expect counts_in(outcome) == ["2 1 2 2", "2 1 2 2"] and outcome.stderr == ""
+  })
+}
+
 // Writes each event on a line of its own, among comments and blank lines, with mixed line ends.
 fn random_layout(events: [Text], edit rng: random.Rng) -> Text {
   fillers = ["", "", "\n", " \t\r\n", "# n -> a+ a-\n"]
