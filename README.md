@@ -36,6 +36,7 @@ one for each pair of photons. Likewise `B0 -> pi+ ...` has two in a B0 with two 
 
 A mistake in a pattern, the table, a `--stable` name or an event stops the run with exit code 1,
 says where it is, and prints no counts. A wrong option or a file that can't be read exits with 2.
+A second `--conjugate` is a wrong option, even if it names the same table.
 
 A slip can make another valid name, as in `D0->K-pi+`, and then it counts 0. So after the counts,
 even with `--counts`, standard error gets a line for each name in a pattern that no event has at any

@@ -182,7 +182,7 @@ fn warn_of(source: Str, name: Str) {
 fn main() -> u8 {
   claim if warn_of_missing_names called { result == 0 }
 
-  options = cli.read<Options>("decays") catch e { return cli.report(e) }
+  options = cli.read<Options>("decays", reject_repeats: true) catch e { return cli.report(e) }
   var watchlist = Watchlist.new([], none)
   io.with_stdout(print => { watchlist = run(options, print) }) catch e {
     return match e {
