@@ -113,6 +113,53 @@ test "with --conjugate, a name is only missing if its antiparticle is too" with 
   })
 }
 
+// The warning for a pair of which the events have just one.
+fn half_warning(source: Str, absent: Str, present: Str) -> Text {
+  "decays: warning: {source}: {absent} is in no event, though its antiparticle {present} is\n"
+}
+
+test "an antiparticle that the events spell differently is warned of, whichever is written"
+    with scenarios {
+  patterns = "'D0 -> K- pi+' 'anti-D0 -> K+ pi-'"
+  input = "D0 -> K- pi+\nD0bar -> K+ pi-\n"
+  with_tool(() => {
+    both = run_command("-c table - {patterns}", input: input)
+    expect counts_in(both) == ["1 0 1 1", "1 1 1 1"]
+    expect both.stderr
+      == half_warning("pattern 1", "anti-D0", "D0") + half_warning("pattern 2", "anti-D0", "D0")
+
+    expect run_command("- {patterns}", input: input).stderr == warnings(2, ["anti-D0"])
+
+    mended = run_command("-c table - {patterns}", input: input.replace("D0bar", "anti-D0"))
+    expect counts_in(mended) == ["2 1 2 2", "2 1 2 2"] and mended.stderr == ""
+  })
+}
+
+test "half of a pair is warned of once, where the first of the two is written" with scenarios {
+  patterns = "'D0 -> K- mu+ ... only pi0' 'B0 => pi+ pi- pi0 mu+ mu- ...'"
+  with_tool(() => {
+    outcome = run_command("-c table - {patterns}", input: "B0 -> [anti-D0 -> K+ pi-] pi0\n")
+    expect counts_in(outcome) == ["0 0 0 0", "0 0 0 0"]
+    expect outcome.stderr
+      == half_warning("pattern 1", "D0", "anti-D0")
+        + half_warning("pattern 1", "K-", "K+")
+        + warnings(1, ["mu+"])
+        + half_warning("pattern 2", "anti-B0", "B0")
+        + half_warning("pattern 2", "pi+", "pi-")
+        + warnings(2, ["mu+", "mu-"])
+  })
+}
+
+test "half of a stable pair is warned of once" with scenarios {
+  input = "B0 -> [Dm -> K+ pi- pi-] pi+\nanti-B0 -> [D+ -> K- pi+ pi+] pi-\n"
+  stable = each("--stable D+ --stable D-", "--stable D+", "--stable D-")
+  with_tool(() => {
+    outcome = run_command("-c table {stable} --stable K_S0 - 'B0 => K+ pi- pi- pi+'", input: input)
+    expect counts_in(outcome) == ["1 0 1 1"]
+    expect outcome.stderr == half_warning("--stable", "D-", "D+") + stable_warnings(["K_S0"])
+  })
+}
+
 test "a pattern's names needn't be in the same event, and an empty file has none" with scenarios {
   with_tool(() => {
     apart = run_command("- 'D0 -> pi0 pi0'", input: "D0 -> K- pi+\npi0\n")
