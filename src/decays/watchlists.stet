@@ -10,11 +10,8 @@ pub type Watchlist {
   unseen: Set<Text>,
 }
 
-// Whether the event has this particle, or its antiparticle if there's a table.
-pub spec fn event_has(event: Event, name: Str, table: Table?) -> Bool {
-  any particle in event.particles {
-    particle.name == name or (table is some(pairs) and pairs.partners.get(name) == particle.name)
-  }
+pub spec fn event_has(event: Event, name: Str) -> Bool {
+  any particle in event.particles { particle.name == name }
 }
 
 // Returns the antiparticle if there's one in the table, and otherwise the name itself.
@@ -23,9 +20,21 @@ fn stand_in(name: Str, table: Table?) -> Text {
   pairs.partners.get(name) else name
 }
 
-// Whether neither this name nor its stand-in has been crossed off.
-fn Watchlist.awaits(self, name: Str) -> Bool {
-  @unseen.has(name) and @unseen.has(stand_in(name, @table))
+// Whether this name is watched for, and hasn't been crossed off.
+fn Watchlist.awaits(self, name: Str) -> Bool { @unseen.has(name) }
+
+spec fn Watchlist.awaits_pair(self, name: Str) -> Bool {
+  @awaits(name)
+    and if @table is some(pairs) and pairs.partners.get(name) is some(partner) { @awaits(partner) }
+}
+
+// Whether a name or its antiparticle is listed just when one of the two is in no event.
+spec fn Watchlist.is_told_of(self, name: Str, listed: [Text]) -> Bool {
+  if @table is some(pairs) and pairs.partners.get(name) is some(partner) {
+    (listed.has(name) or listed.has(partner)) == (@awaits(name) or @awaits(partner))
+  } else {
+    listed.has(name) == @awaits(name)
+  }
 }
 
 pub fn Watchlist.new(
@@ -34,10 +43,10 @@ pub fn Watchlist.new(
   stable: [Text] = [],
 ) -> Watchlist {
   claim result.patterns == old patterns and identical(result.table, old table)
-  claim result.stable == stable and every name in stable { result.awaits(name) }
+  claim result.stable == stable and every name in stable { result.awaits_pair(name) }
   claim every pattern in result.patterns {
     every name: Text {
-      if pattern.has_name(name) { result.awaits(name) }
+      if pattern.has_name(name) { result.awaits_pair(name) }
     }
   }
 
@@ -59,7 +68,7 @@ pub fn Watchlist.new(
 pub fn Watchlist.cross_off(edit self, event: Event) {
   claim @patterns == old @patterns and identical(@table, old @table)
   claim every name: Text {
-    @awaits(name) == ((old self).awaits(name) and not event_has(event, name, @table))
+    @awaits(name) == ((old self).awaits(name) and not event_has(event, name))
   }
 
   for particle in event.particles { _ = @unseen.swap_remove(particle.name) }
@@ -70,16 +79,24 @@ pub fn Watchlist.missing(self, index: Size) -> List<Text> {
   require index < @patterns.size
   claim result.all_distinct(name => name)
   claim every name: Text {
-    result.has(name) == (@patterns[index].has_name(name) and @awaits(name))
+    result.has(name) == (@patterns[index].has_name(name) and @awaits_pair(name))
   }
 
-  @patterns[index].names().filter(name => @awaits(name))
+  claim every name: Text {
+    if @patterns[index].has_name(name) { @is_told_of(name, result) }
+  }
+
+  @patterns[index].names().filter(name => @awaits(name) and @awaits(stand_in(name, @table)))
 }
 
 // Returns the stable names that no event has had, in the order that they were given.
 pub fn Watchlist.missing_stable(self) -> List<Text> {
   claim result.all_distinct(name => name)
-  claim every name: Text { result.has(name) == (@stable.has(name) and @awaits(name)) }
+  claim every name: Text {
+    result.has(name) == (@stable.has(name) and @awaits_pair(name))
+  }
 
-  Set.of(@stable).keys().filter(name => @awaits(name))
+  claim every name in @stable { @is_told_of(name, result) }
+
+  Set.of(@stable).keys().filter(name => @awaits(name) and @awaits(stand_in(name, @table)))
 }
