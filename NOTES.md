@@ -15,8 +15,9 @@ None.
 6. I never get counts from a file that was only partly understood.
 7. Once a pattern or an event has begun, a particle that I write with a leading `#` is never
    silently dropped.
-8. I'm warned of just those names that no event has, and a warning never changes a match, a count or
-   the exit code.
+8. I'm warned of just those names that no event has. With conjugates, I'm warned whenever a name that
+   I gave, or its antiparticle, is in no event, and never when both are there. A warning never
+   changes a match, a count or the exit code.
 9. No daughter of a matched decay lies below another, and the decay leaves nothing over but the
    extras that I allowed.
 10. No two matches of a declared decay differ only in their top particle.

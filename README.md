@@ -44,10 +44,20 @@ depth:
 
     decays: warning: pattern 1: K-pi+ is in no event
 
-They go by pattern, and then in the order that the names are written, once for each pattern. With
-`--conjugate`, a name is only missing if its antiparticle is too. Words in comments aren't in an
-event. A rare particle may really be absent, so the exit code stays 0. A run that prints no counts
-gives no warnings. The `--stable` names are warned of in the same way, after the patterns' names.
+They go by pattern, and then in the order that the names are written, once for each pattern. Words
+in comments aren't in an event. A rare particle may really be absent, so the exit code stays 0. A
+run that prints no counts gives no warnings. The `--stable` names are warned of in the same way,
+after the patterns' names.
+
+A table that has `anti-D0` loses the conjugates in events that spell it `D0bar`. So with
+`--conjugate`, if the events have just one of a name and its antiparticle, the absent one gets this
+line, whichever of the two you wrote:
+
+    decays: warning: pattern 1: anti-D0 is in no event, though its antiparticle D0 is
+
+It comes once for each pair, in the place of the first of the two that's written. If both are
+absent, each that you wrote gets the shorter line. **A small sample, or one of a single charge, gets
+this warning with nothing wrong, and a name that's misspelt on only some lines gets none.**
 
 ## Counting a final state
 
@@ -239,8 +249,10 @@ Proved of the library, for every event, pattern and table, whenever the call ret
 Proved of the command:
 - It makes no table of counts unless the event file was read to the end, with no failed read, and no
   line, pattern, table or stable name was refused.
-- A pattern's name is listed as missing just when none of the events that were checked has it, or
-  has its antiparticle if there's a table. It's listed once.
+- A name is listed as missing just when none of the events that were checked has it, and either you
+  wrote it, or you wrote its antiparticle and some event has that. It's listed once for each pattern,
+  and once for the stable names. So with a table, one of a pair that you gave is listed whenever
+  either is absent, and neither is when both are there.
 - It gives no warnings unless it has made the table of counts, and no write to standard output has
   failed. Its exit code is then 0.
 
@@ -269,9 +281,9 @@ Only tested:
   larger ones with shuffled daughters. So are `=>`, `only`, stable names and what's passed through,
   on those small trees and 10,000 larger ones.
 - That the command gives every line and stable name to every pattern and to the list of missing
-  names, and prints what it found, in order. Its counts and its patterns' warnings are compared with
-  that model's on generated files. The printed matches with their arrows, the warnings of `--stable`
-  names, the other messages and the exit codes are tried by example.
+  names, and prints what it found, in order. Its counts and its warnings are compared with that
+  model's on generated files. The printed matches with their arrows, the other messages and the exit
+  codes are tried by example.
 - That `--total` pools every pattern's matches in each event, and changes nothing else that's
   printed. On generated files, its row is compared with the model's, and the rest with a run without
   it.

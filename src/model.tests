@@ -175,16 +175,33 @@ pub fn expected_total(patterns: [List<Node>], events: [List<Node>], run: Run) ->
   }
 }
 
-pub fn missing_names(pattern: [Node], events: [List<Node>], wants_conjugate: Bool) -> List<Text> {
-  present = events.flat_map(event => event.map(node => node.species))
-  var missing = List<Text>()
-  for node in pattern {
-    if present.has(node.species) { continue }
-    if wants_conjugate and present.has(opposite(node.species)) { continue }
-    missing.push_unique(node.species.text)
+// Returns the names in the order that they're written, with those after `only`.
+pub fn written_names(pattern: [Node], at: Int = 0) -> List<Species> {
+  var names: List<Species> = [pattern[at].species]
+  if daughter_count(pattern, at) == 0 { return names }
+
+  for index, node in pattern {
+    if node.parent == at { names.append(written_names(pattern, index)) }
   }
 
-  missing
+  names + pattern[at].only
+}
+
+// Returns the warnings for one pattern's names, or for the stable ones.
+pub fn warnings(names: [Species], events: [List<Node>], wants_conjugate: Bool) -> List<Text> {
+  present = events.flat_map(event => event.map(node => node.species))
+  var lines = List<Text>()
+  for name in names {
+    pair = [name, opposite(name)]
+    if wants_conjugate and pair.count(species => present.has(species)) == 1 {
+      (there, absent) = if present.has(name) { (pair[0], pair[1]) } else { (pair[1], pair[0]) }
+      lines.push_unique("{absent.text} is in no event, though its antiparticle {there.text} is")
+    } else if not present.has(name) {
+      lines.push_unique("{name.text} is in no event")
+    }
+  }
+
+  lines
 }
 
 pub const table_text = "a+ a-\nn n"

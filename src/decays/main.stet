@@ -169,14 +169,19 @@ fn run(options: Options, print: fn([u8]) fails io.Error) -> Watchlist {
 
 fn warn_of_missing_names(watchlist: Watchlist) {
   for index in 0..watchlist.patterns.size {
-    for name in watchlist.missing(index) { warn_of("pattern {index + 1}", name) }
+    for name in watchlist.missing(index) { warn_of(watchlist, "pattern {index + 1}", name) }
   }
 
-  for name in watchlist.missing_stable() { warn_of("--stable", name) }
+  for name in watchlist.missing_stable() { warn_of(watchlist, "--stable", name) }
 }
 
-fn warn_of(source: Str, name: Str) {
-  Log.line(system.unquoted_line("decays: warning: {source}: {name} is in no event"))
+fn warn_of(watchlist: Watchlist, source: Str, name: Str) {
+  var warning = "decays: warning: {source}: {name} is in no event"
+  if watchlist.seen_partner(name) is some(partner) {
+    warning.add(", though its antiparticle {partner} is")
+  }
+
+  Log.line(system.unquoted_line(warning))
 }
 
 fn main() -> u8 {

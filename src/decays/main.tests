@@ -99,13 +99,18 @@ test "names that are in no event are warned of by pattern, as they're written, o
   })
 }
 
-test "with --conjugate, a name is only missing if its antiparticle is too" with scenarios {
+test "with --conjugate, a warning says if the name's antiparticle is in some event" with scenarios {
   input = "B0 -> [anti-D0 -> K+ pi-] pi0\n"
   patterns = "'D0 -> K- pi+' 'D0 -> K- mu+ ...'"
   with_tool(() => {
     both = run_command("-c table - {patterns}", input: input)
     expect counts_in(both) == ["1 1 1 1", "0 0 0 0"]
-    expect both.stderr == "decays: warning: pattern 2: mu+ is in no event\n"
+    halves = ["pattern 1", "pattern 2"].map(source => {
+      half_warning(source, "D0", "anti-D0") + half_warning(source, "K-", "K+")
+    })
+
+    expect both.stderr
+      == halves[0] + half_warning("pattern 1", "pi+", "pi-") + halves[1] + warnings(2, ["mu+"])
 
     plain = run_command("- {patterns}", input: input)
     expect counts_in(plain) == ["0 0 0 0", "0 0 0 0"]
@@ -254,7 +259,12 @@ test "the names after `only` are conjugated and warned of" with scenarios {
     """
   with_tool(() => {
     outcome = run_command("-c table - 'D*+ -> [D0 => K- ... only pi+ pi0 gamma] pi+'", input: input)
-    expect counts_in(outcome) == ["1 1 1 1"] and outcome.stderr == warnings(1, ["gamma"])
+    expect counts_in(outcome) == ["1 1 1 1"]
+    expect outcome.stderr
+      == half_warning("pattern 1", "D*+", "D*-")
+        + half_warning("pattern 1", "D0", "anti-D0")
+        + half_warning("pattern 1", "K-", "K+")
+        + warnings(1, ["gamma"])
     expect matches_in(outcome)
       == ["line 1, pattern 1 (conjugate): D*-#0 -> [anti-D0#1 => K+#3] pi-#6 via K*+#2"]
   })
@@ -313,7 +323,11 @@ test "with --conjugate, a stable particle's antiparticle is stable too" with sce
     expect counts_in(plain) == ["1 0 1 1"] and plain.stderr == stable_warnings(["D+"])
 
     both = run_command("-c table {arguments}", input: input)
-    expect counts_in(both) == ["0 0 0 0"] and both.stderr == ""
+    expect counts_in(both) == ["0 0 0 0"]
+    expect both.stderr
+      == half_warning("pattern 1", "anti-B0", "B0")
+        + half_warning("pattern 1", "K-", "K+")
+        + half_warning("--stable", "D+", "D-")
   })
 }
 
@@ -625,16 +639,26 @@ test "the warnings for a whole file agree with the model" (seed: u64, wants_conj
   var rng = random.new(seed)
   trees = List.filled_by(rng.below(3), _ => model.random_event(edit rng))
   wanted = List.filled_by(3, _ => model.random_event(edit rng))
+    + [model.random_deep_pattern(model.random_cascade(edit rng), edit rng)]
+  stable = List.filled_by(rng.below(4), _ => model.Species.all[rng.below(3)])
   input = random_layout(trees.map(tree => model.written(tree)), edit rng)
-  options = "{if wants_conjugate { "-c table" } else { "" }} {each("", "--counts")}"
+  var options = "{if wants_conjugate { "-c table" } else { "" }} {each("", "--counts")}"
+  for species in stable { options.add(" --stable {species.text}") }
   patterns = wanted.map(pattern => "'{model.written(pattern)}'").join(" ")
 
   var expected_warnings = "", expected_counts = List<Text>()
   for index, pattern in wanted {
-    expected_warnings.add(warnings(index + 1, model.missing_names(pattern, trees, wants_conjugate)))
+    for line in model.warnings(model.written_names(pattern), trees, wants_conjugate) {
+      expected_warnings.add("decays: warning: pattern {index + 1}: {line}\n")
+    }
+
     Counts { matches, conjugates, decays, events } =
-      model.expected_counts(pattern, trees, model.Run { wants_conjugate })
+      model.expected_counts(pattern, trees, model.Run { wants_conjugate, stable })
     expected_counts.push("{matches} {conjugates} {decays} {events}")
+  }
+
+  for line in model.warnings(stable, trees, wants_conjugate) {
+    expected_warnings.add("decays: warning: --stable: {line}\n")
   }
 
   with_tool(() => {

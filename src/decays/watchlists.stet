@@ -1,5 +1,5 @@
-// Finds the names, in patterns or given as stable, that no event has. A slip in one would silently
-// change a count.
+// Finds the names, in patterns or given as stable, that no event has, and likewise their
+// antiparticles. A slip in one would silently change a count.
 import decays { Event, Pattern, Table }
 
 // It only keeps the names that it's waiting for, so it doesn't grow with the file.
@@ -74,29 +74,51 @@ pub fn Watchlist.cross_off(edit self, event: Event) {
   for particle in event.particles { _ = @unseen.swap_remove(particle.name) }
 }
 
-// Returns one pattern's names that no event has had, in the order that they're written.
+// Returns this name's antiparticle, if some event has had it. It's only meant for a missing name.
+pub fn Watchlist.seen_partner(self, name: Str) -> Text? {
+  claim every partner: Text {
+    (result == partner)
+      == (@table is some(pairs) and pairs.partners.get(name) == partner and not @awaits(partner))
+  }
+
+  partner = try (try @table).partners.get(name)
+  if @awaits(partner) { none } else { partner }
+}
+
+// Returns the names to warn of for one pattern, in the order that it's written.
 pub fn Watchlist.missing(self, index: Size) -> List<Text> {
   require index < @patterns.size
   claim result.all_distinct(name => name)
   claim every name: Text {
-    result.has(name) == (@patterns[index].has_name(name) and @awaits_pair(name))
+    result.has(name)
+      == (@awaits(name)
+        and (@patterns[index].has_name(name)
+          or (@seen_partner(name) is some(partner) and @patterns[index].has_name(partner))))
   }
 
   claim every name: Text {
     if @patterns[index].has_name(name) { @is_told_of(name, result) }
   }
 
-  @patterns[index].names().filter(name => @awaits(name) and @awaits(stand_in(name, @table)))
+  @missing_for(@patterns[index].names())
 }
 
-// Returns the stable names that no event has had, in the order that they were given.
+// Returns the names to warn of for the stable ones, in the order that those were given.
 pub fn Watchlist.missing_stable(self) -> List<Text> {
   claim result.all_distinct(name => name)
   claim every name: Text {
-    result.has(name) == (@stable.has(name) and @awaits_pair(name))
+    result.has(name)
+      == (@awaits(name)
+        and (@stable.has(name) or (@seen_partner(name) is some(partner) and @stable.has(partner))))
   }
 
   claim every name in @stable { @is_told_of(name, result) }
 
-  Set.of(@stable).keys().filter(name => @awaits(name) and @awaits(stand_in(name, @table)))
+  @missing_for(@stable)
+}
+
+// A name that some event has had gives its place to its antiparticle, which may be missing.
+fn Watchlist.missing_for(self, names: [Text]) -> List<Text> {
+  suspects = names.map(name => if @awaits(name) { name } else { stand_in(name, @table) })
+  Set.of(suspects).keys().filter(name => @awaits(name))
 }

@@ -12,13 +12,19 @@ test "a name is missing until some event has it, at any depth" {
   expect watchlist.missing(0) == ["b", "d", "e"] and watchlist.missing(1).is_empty()
 }
 
-test "with a table, either a particle or its antiparticle is enough" {
+test "with a table, a name is missing until some event has it, even if another has its partner" {
   table = notation.parse_table("n n\na+ a-\nb+ b-")
   var watchlist = Watchlist.new([notation.parse_pattern("n -> a+ a- b-")], table)
-  watchlist.cross_off(notation.parse_event(each("X -> a+", "X -> a-")))
-  expect watchlist.missing(0) == ["n", "b-"]
+  (a, other_a) = each(("a+", "a-"), ("a-", "a+"))
+  watchlist.cross_off(notation.parse_event("X -> {a}"))
+  expect watchlist.missing(0) == ["n", other_a, "b-"]
+  expect watchlist.missing(0).map(name => watchlist.seen_partner(name)) == [none, a, none]
 
-  watchlist.cross_off(notation.parse_event(each("n -> b+", "n -> b-")))
+  (b, other_b) = each(("b+", "b-"), ("b-", "b+"))
+  watchlist.cross_off(notation.parse_event("n -> {b}"))
+  expect watchlist.missing(0) == [other_a, other_b]
+
+  watchlist.cross_off(notation.parse_event("{other_a} -> {other_b}"))
   expect watchlist.missing(0).is_empty()
 }
 
