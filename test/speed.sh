@@ -1,0 +1,29 @@
+#!/bin/sh
+# Runs the built program on searches that should take a few seconds each.
+set -eu
+
+folder=$(mktemp -d)
+trap 'rm -rf "$folder"' EXIT
+cd "$folder"
+
+repeat() { awk -v text="$1" -v count="$2" 'BEGIN { while (count-- > 0) printf "%s ", text }'; }
+
+# This limits processor time, so that a busy machine doesn't matter.
+seconds=20
+
+# Checks how many matches a pattern has in one event. They all have to be of one decay.
+expect_quick() {
+  echo "$2" > events
+  (ulimit -t $seconds; "$PROGRAM" events --counts "$3" > out) ||
+    { echo "didn't finish in $seconds s: $3"; exit 1; }
+  actual=$(awk 'END { print $1, $2, $3, $4 }' out)
+  [ "$actual" = "$1 0 1 1" ] || { echo "expected $1 0 1 1, but got $actual: $3"; exit 1; }
+}
+
+big="[jet -> $(repeat 'pi+ pi-' 16)]"
+small="[jet -> $(repeat 'pi+ pi-' 3)]"
+for arrow in '=>' '->'; do
+  jet="[jet $arrow pi+ pi+ pi+ pi- pi- pi- ...]"
+  expect_quick 313600 "Z -> $big $small" "Z -> $jet $jet"
+  expect_quick 313600 "Z -> $small $big" "Z -> $jet $jet"
+done
