@@ -211,6 +211,8 @@ fn check_search(pattern: [Node], event: [Node], run: Run) -> ignorable Size {
   fillings = Fillings.of(pattern, event, run)
   Fillings { direct, mirrored } = fillings
   expected = particle_sets(direct + mirrored)
+  var first_fillings = Map<List<Int>, List<Int>>()
+  for filling in direct + mirrored { _ = first_fillings.get_or_insert(filling.sorted(), filling) }
 
   parsed = notation.parse_pattern(written(pattern))
   stable = run.stable.map(species => "{species.text}")
@@ -231,6 +233,9 @@ fn check_search(pattern: [Node], event: [Node], run: Run) -> ignorable Size {
     expect if found.is_conjugate { mirrored.has(particles) } else { direct.has(particles) }
     expect found.is_conjugate == direct.all(filling => filling.sorted() != particles.sorted())
     actual.push(particles.sorted())
+
+    // Of the ways to place those particles, it's the one that has the earliest ones first.
+    expect first_fillings.get(particles.sorted()) == particles
 
     var passed = List<Int>()
     for place in 0..pattern.size { passed.append(passed_by(pattern, event, particles, place)) }

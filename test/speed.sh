@@ -27,3 +27,29 @@ for arrow in '=>' '->'; do
   expect_quick 313600 "Z -> $big $small" "Z -> $jet $jet"
   expect_quick 313600 "Z -> $small $big" "Z -> $jet $jet"
 done
+
+# A search's time should follow the size of its event plus that of its matches. Each case below
+# takes a fraction of a second if it does, and far longer if the work is multiplied by anything else.
+seconds=5
+
+# A decay with extras is searched differently in each of these styles.
+styles='direct limited deep'
+decay() {
+  case $1 in
+    direct) echo "$2 -> $3 ..." ;;
+    limited) echo "$2 -> $3 ... only g a" ;;
+    deep) echo "$2 => $3 ..." ;;
+  esac
+}
+
+# One daughter holds all the choice, wherever it is among its siblings.
+large="[a -> $(repeat g 500)]"
+small='[a -> g g]'
+for outer in $styles; do
+  for inner in $styles; do
+    place="[$(decay $inner a 'g g')]"
+    expect_quick 124750 "X -> $large $small" "$(decay $outer X "$place $place")"
+    expect_quick 124750 "X -> $small $large $small" "$(decay $outer X "$place $place $place")"
+    expect_quick 124750 "X -> [a -> g g c] $large" "$(decay $outer X "$place [a -> g g c ...]")"
+  done
+done
