@@ -5,7 +5,8 @@ import ./events { ParticleId }
 part proofs/assignments
 
 pub data Place {
-  // The daughter that each of this place's options takes. Several options may take the same one.
+  // The daughter that each of this place's options takes. Several options in a row may take the
+  // same one, and they're called a run.
   options: List<ParticleId>,
   // Places of one kind are interchangeable, and have to list the same options in the same order.
   kind: Size,
@@ -64,6 +65,67 @@ pub spec fn is_rising_form(places: [Place], rising: [Size], way: [Size]) -> Bool
 // Returns every way to give each place a daughter of its own. Of the ways that only differ by
 // swapping places of one kind, it returns the one whose choices rise.
 pub fn list_all(places: [Place]) -> List<Choices> {
+  claim every choices in result { choices.size == places.size and is_valid(places, choices) }
+  claim every way: Choices {
+    if kinds_agree(places) and is_rising_way(places, way) { result.has(way) }
+  }
+
+  if not places.any(place => has_long_run(place.options)) { return share_out(places) }
+
+  // A run can be vast, and its options are all alike to the other places. So the search is only
+  // among whole runs.
+  runs = places.map(place => to_runs(place.options))
+  by_run = List.filled_by(places.size, at => Place {
+    options: runs[at].map(run => run.daughter),
+    kind: places[at].kind,
+  })
+
+  share_out(by_run).flat_map(chosen => ways_within(runs, chosen))
+}
+
+// The options from `start` to `end` all take this daughter.
+data Run { daughter: ParticleId, start: Size, end: Size }
+
+fn has_long_run(options: [ParticleId]) -> Bool {
+  any at in 1..options.size { options[at] == options[at - 1] }
+}
+
+fn to_runs(options: [ParticleId]) -> List<Run> {
+  var runs = List<Run>(), start: Size = 0
+  for at, daughter in options {
+    if options.get(at + 1) != daughter {
+      runs.push(Run { daughter, start, end: at + 1 })
+      start = at + 1
+    }
+  }
+
+  runs
+}
+
+// Returns every way to take an option from the run that's chosen for each place.
+fn ways_within(runs: [List<Run>], chosen: [Size]) -> List<Choices> {
+  var ways: List<Choices> = [[]]
+  for at, choice in chosen {
+    run = runs[at][choice]
+    var longer_ways = List<Choices>()
+    for choices in take ways { add_longer(edit longer_ways, choices, run.start, run.end) }
+    ways = longer_ways
+  }
+
+  ways
+}
+
+// Adds these choices, followed by each of the options from `start` to `end`. The last one takes the
+// list itself, so nothing is copied unless the search branches.
+fn add_longer(edit ways: List<Choices>, take choices: Choices, start: Size, end: Int) {
+  if start >= end { return }
+  for option in start..end - 1 { ways.push(choices + [option]) }
+  choices.push(end - 1)
+  ways.push(choices)
+}
+
+// Does the work of `list_all`, by trying each option in turn.
+fn share_out(places: [Place]) -> List<Choices> {
   claim every choices in result { choices.size == places.size and is_valid(places, choices) }
   claim every way: Choices {
     if kinds_agree(places) and is_rising_way(places, way) { result.has(way) }

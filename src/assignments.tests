@@ -13,6 +13,12 @@ test "two options that take the same daughter are never chosen together" {
   expect list_all([place(0, [7]), place(1, [7])]).is_empty()
 }
 
+test "each option of a run is chosen with each of another, even if a daughter has two runs" {
+  expect list_all([place(0, [7, 7, 8]), place(1, [8, 8, 9])]).sorted()
+    == [[0, 0], [0, 1], [0, 2], [1, 0], [1, 1], [1, 2], [2, 2]]
+  expect list_all(List.filled(2, place(0, [7, 7, 8, 7]))) == [[0, 2], [1, 2], [2, 3]]
+}
+
 test "an early place leaves the daughter that a later one needs" {
   expect list_all([place(0, [7, 8]), place(1, [7])]) == [[1, 0]]
   expect can_fill([[7, 8], [7]])
