@@ -28,6 +28,8 @@ for arrow in '=>' '->'; do
   expect_quick 313600 "Z -> $small $big" "Z -> $jet $jet"
 done
 
+expect_quick 45451 "X -> $(repeat gamma 302)" "X -> $(repeat gamma 300) ..."
+
 # A search's time should follow the size of its event plus that of its matches. Each case below
 # takes a fraction of a second if it does, and far longer if the work is multiplied by anything else.
 seconds=5
