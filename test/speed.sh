@@ -15,7 +15,7 @@ seconds=20
 expect_quick() {
   echo "$2" > events
   (ulimit -t $seconds; "$PROGRAM" events --counts "$3" > out) ||
-    { echo "didn't finish in $seconds s: $3"; exit 1; }
+    { echo "didn't finish in $seconds s: $3" | cut -c 1-200; exit 1; }
   actual=$(awk 'END { print $1, $2, $3, $4 }' out)
   [ "$actual" = "$1 0 1 1" ] || { echo "expected $1 0 1 1, but got $actual: $3"; exit 1; }
 }
@@ -54,4 +54,17 @@ for outer in $styles; do
     expect_quick 124750 "X -> $small $large $small" "$(decay $outer X "$place $place $place")"
     expect_quick 124750 "X -> [a -> g g c] $large" "$(decay $outer X "$place [a -> g g c ...]")"
   done
+done
+
+# There are many identical daughters, and one to spare. They may be sub-decays, be written among
+# others, or have siblings that compete with each other.
+rivals='[a -> b] [a -> b ...]'
+for outer in direct; do
+  for one in g '[a -> g]'; do
+    expect_quick 601 "X -> $(repeat "$one" 601)" "$(decay $outer X "$(repeat "$one" 600)")"
+    expect_quick 601 "X -> $(repeat "$one c" 600) $one" "$(decay $outer X "$(repeat "c $one" 600)")"
+  done
+
+  expect_quick 1803 "X -> [a -> b] [a -> b c] [a -> b] $(repeat g 601)" \
+    "$(decay $outer X "$(repeat g 300) $rivals $(repeat g 300)")"
 done
