@@ -131,34 +131,64 @@ fn share_out(places: [Place]) -> List<Choices> {
     if kinds_agree(places) and is_rising_way(places, way) { result.has(way) }
   }
 
+  contested = contested_kinds(places)
   var ways: List<Choices> = [[]]
-  for filled in 0..places.size {
-    invariant every choices in ways { choices.size == filled and is_valid(places, choices) }
-    invariant every way: Choices {
-      if kinds_agree(places) and is_rising_way(places, way) {
-        any choices in ways { leads_to(places, choices, way) }
-      }
+  for filled, place in places {
+    ways = if contested.has(place.kind) {
+      fill_contested(places, contested, filled, ways)
+    } else {
+      fill_uncontested(places, filled, ways)
     }
-
-    longer_ways = ways.flat_map(choices => fill_next(places, choices))
-    prove every way: Choices {
-      if kinds_agree(places) and is_rising_way(places, way) {
-        any longer in longer_ways { leads_to(places, longer, way) }
-      }
-    } by {
-      if ways.find_where(choices => leads_to(places, choices, way)) is some(at) {
-        prove every longer in fill_next(places, ways[at]) { longer_ways.has(longer) }
-      }
-    }
-
-    ways = longer_ways
   }
 
   ways
 }
 
-fn fill_next(places: [Place], choices: Choices) -> List<Choices> {
+// Returns the kinds that have a daughter in common with another kind, or in two of their options.
+fn contested_kinds(places: [Place]) -> Set<Size> {
+  var first_uses = Map<ParticleId, (Size, Size)>(), contested = Set<Size>()
+  for place in places {
+    for option, daughter in place.options {
+      first_use = first_uses.get_or_insert(daughter, (place.kind, option))
+      if first_use != (place.kind, option) { contested.extend([first_use.0, place.kind]) }
+    }
+  }
+
+  contested
+}
+
+// Returns how many of a place's options leave a higher one for each later place of its kind.
+fn room_for(places: [Place], at: Size) -> Int {
+  places[at].options.size - places[at + 1..].count(later => later.kind == places[at].kind)
+}
+
+// Only places of its own kind can take this one's daughters. So every choice that rises and leaves
+// room will do, and there's nothing to look up.
+fn fill_uncontested(places: [Place], at: Size, take ways: List<Choices>) -> List<Choices> {
+  previous = places[..at].find_last_where(earlier => earlier.kind == places[at].kind)
+  end = room_for(places, at)
+  var longer_ways = List<Choices>()
+  for choices in take ways {
+    start = if previous is some(earlier) { choices[earlier] + 1 } else { 0 }
+    add_longer(edit longer_ways, choices, start, end)
+  }
+
+  longer_ways
+}
+
+fn fill_contested(
+  places: [Place],
+  contested: Set<Size>,
+  at: Size,
+  ways: [Choices],
+) -> List<Choices> {
+  end = room_for(places, at)
+  ways.flat_map(choices => fill_next(places, contested, choices, end))
+}
+
+fn fill_next(places: [Place], contested: Set<Size>, choices: Choices, end: Int) -> List<Choices> {
   proved require choices.size < places.size and is_valid(places, choices)
+  proved require end == room_for(places, choices.size)
   claim every longer in result { longer.size == choices.size + 1 and is_valid(places, longer) }
   claim every way: Choices {
     if kinds_agree(places) and leads_to(places, choices, way) {
@@ -167,11 +197,8 @@ fn fill_next(places: [Place], choices: Choices) -> List<Choices> {
   }
 
   place = places[choices.size]
-  later_of_kind = places[choices.size + 1..].count(later => later.kind == place.kind)
   open = open_options(places, choices, place)
-  ways = open
-    .filter(option => option < place.options.size - later_of_kind)
-    .map(option => choices + [option])
+  ways = open.filter(option => option < end).map(option => choices + [option])
 
   prove every way: Choices {
     if kinds_agree(places) and leads_to(places, choices, way) {
@@ -183,10 +210,14 @@ fn fill_next(places: [Place], choices: Choices) -> List<Choices> {
   }
 
   // Dead ends are dropped wherever the search branches, or they could multiply exponentially.
-  if ways.size > 1 { without_dead_ends(places, ways) } else { ways }
+  if ways.size > 1 { without_dead_ends(places, contested, ways) } else { ways }
 }
 
-fn without_dead_ends(places: [Place], take ways: List<Choices>) -> List<Choices> {
+fn without_dead_ends(
+  places: [Place],
+  contested: Set<Size>,
+  take ways: List<Choices>,
+) -> List<Choices> {
   proved require every choices in ways { is_valid(places, choices) }
   claim every choices in result { (old ways).has(choices) }
   claim every way: Choices {
@@ -195,7 +226,7 @@ fn without_dead_ends(places: [Place], take ways: List<Choices>) -> List<Choices>
     }
   }
 
-  ways.retain(choices => can_finish(places, choices))
+  ways.retain(choices => can_finish(places, contested, choices))
   ways
 }
 
@@ -233,15 +264,18 @@ fn open_options(places: [Place], choices: [Size], place: Place) -> List<Size> {
   open
 }
 
-fn can_finish(places: [Place], choices: [Size]) -> Bool {
+// The places that aren't contested have been left room, so only the others can run short.
+fn can_finish(places: [Place], contested: Set<Size>, choices: [Size]) -> Bool {
   proved require is_valid(places, choices)
   claim every way: Choices {
     if leads_to(places, choices, way) { result }
   }
 
-  candidates = places[choices.size..].map(place => {
-    open_options(places, choices, place).map(option => place.options[option])
-  })
+  var candidates = List<List<ParticleId>>()
+  for place in places[choices.size..] {
+    if not contested.has(place.kind) { continue }
+    candidates.push(open_options(places, choices, place).map(option => place.options[option]))
+  }
 
   prove every way: Choices {
     if leads_to(places, choices, way) {

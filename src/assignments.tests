@@ -1,3 +1,5 @@
+import random
+
 fn place(kind: Size, options: [ParticleId]) -> Place { Place { options, kind } }
 
 fn first_ids(count: Size) -> List<ParticleId> { List.filled_by(count, id => id) }
@@ -33,6 +35,36 @@ test "dead ends are dropped early" {
   // The first 20 places can be filled in 10^11 ways, of which just one leaves room for the rest.
   places = List.filled(20, place(0, first_ids(40))) + List.filled(20, place(1, first_ids(20)))
   expect list_all(places).size == 1
+}
+
+// Returns the rising ways, by trying every option in every place.
+fn ways_by_trial(places: [Place], choices: Choices = []) -> List<Choices> {
+  next = places.get(choices.size) else return [choices]
+  first_ids(next.options.size).flat_map(option => {
+    is_allowed = every at, choice in choices {
+      places[at].options[choice] != next.options[option]
+        and (places[at].kind != next.kind or choice < option)
+    }
+
+    if is_allowed { ways_by_trial(places, choices + [option]) } else { [] }
+  })
+}
+
+test "the ways are those that trial finds, whether or not the kinds compete" {
+  var rng = random.new(3), total = 0
+  for _ in 0..3000 {
+    options = List.filled_by(3, kind => {
+      List.filled_by(rng.between(1, 5), _ => ParticleId(4 * kind + rng.below(6))).sorted()
+    })
+
+    kinds = List.filled_by(rng.between(1, 5), _ => Size(rng.below(3)))
+    places = kinds.map(kind => place(kind, options[kind]))
+    ways = ways_by_trial(places)
+    expect list_all(places).sorted() == ways
+    total += ways.size
+  }
+
+  expect total > 10_000
 }
 
 fn can_fill_by_trial(candidates: [List<ParticleId>], taken: List<ParticleId> = []) -> Bool {

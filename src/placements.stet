@@ -143,6 +143,9 @@ pub fn find_at(
 
   // Nearly every call ends here, so this is quicker than leaving it to `find_candidates`.
   if event.particles[parent].name != pattern.name { return [] }
+  if pattern.daughters.is_empty() {
+    return [Placement { particle: parent, may_pass_through: pattern.may_pass_through }]
+  }
 
   candidates = find_candidates(event, parent, pattern, stops) else return []
   found = if pattern.needs_final_state() {
