@@ -20,6 +20,12 @@ expect_quick() {
   [ "$actual" = "$1 0 1 1" ] || { echo "expected $1 0 1 1, but got $actual: $3"; exit 1; }
 }
 
+for pions in 300 3000; do
+  top="[t -> [W+ -> mu+ nu] [b -> $(repeat '[pi0 -> gamma gamma]' $pions)]]"
+  expect_quick 608400 "pp -> $top $(repeat 'pi+ pi-' 40)" \
+    'pp => [t => mu+ nu ...] pi+ pi+ pi- pi- ...'
+done
+
 big="[jet -> $(repeat 'pi+ pi-' 16)]"
 small="[jet -> $(repeat 'pi+ pi-' 3)]"
 for arrow in '=>' '->'; do
