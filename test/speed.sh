@@ -45,7 +45,7 @@ styles='direct limited deep'
 decay() {
   case $1 in
     direct) echo "$2 -> $3 ..." ;;
-    limited) echo "$2 -> $3 ... only g a" ;;
+    limited) echo "$2 -> $3 ... only g a h" ;;
     deep) echo "$2 => $3 ..." ;;
   esac
 }
@@ -59,6 +59,16 @@ for outer in $styles; do
     expect_quick 124750 "X -> $large $small" "$(decay $outer X "$place $place")"
     expect_quick 124750 "X -> $small $large $small" "$(decay $outer X "$place $place $place")"
     expect_quick 124750 "X -> [a -> g g c] $large" "$(decay $outer X "$place [a -> g g c ...]")"
+  done
+done
+
+# A sub-decay has many extras, and its siblings have many choices. One may compete with it.
+large="[a -> c $(repeat h 50000)]"
+for outer in $styles; do
+  for inner in $styles; do
+    place="[$(decay $inner a c)]"
+    expect_quick 44850 "X -> $large $(repeat g 300)" "$(decay $outer X "$place g g")"
+    expect_quick 44850 "X -> a $large $(repeat g 300)" "$(decay $outer X "g a g $place")"
   done
 done
 
