@@ -151,7 +151,8 @@ pub fn find_at(
   found = if pattern.needs_final_state() {
     fill_from_final_states(event, parent, pattern, stops, candidates)
   } else {
-    filled = fill_places(event, parent, pattern, stops, candidates)
+    var memo: Memo? = none
+    filled = fill_places(event, parent, pattern, stops, candidates, edit memo)
     prove every placement in filled { fits(event, stops, pattern, placement) } by {
       plain_filling_fits(event, stops, pattern, candidates, placement)
     }
@@ -163,6 +164,9 @@ pub fn find_at(
   // `[a -> b ...]` can, so the same set may have been reached twice.
   if found.size > 1 { without_repeats(found) } else { found }
 }
+
+// What's been listed for one decay's places, by the place and the daughter that fills it.
+type Memo = Map<(Size, ParticleId), List<Placement>>
 
 // Shares out each final state among the places, just as if it were the parent's own daughters.
 fn fill_from_final_states(
@@ -184,6 +188,7 @@ fn fill_from_final_states(
 
   suitable = candidates.map(ids => Set.of(ids))
   states = final_states.list_all(event, parent, pattern, stops, candidates)
+  var memo: Memo? = if states.size > 1 { Memo() } else { none }
   var found = List<Placement>()
   for at, state in states {
     invariant every real: Placement {
@@ -196,7 +201,7 @@ fn fill_from_final_states(
       }
     }
 
-    found.append(fill_from(event, parent, pattern, stops, suitable, state))
+    found.append(fill_from(event, parent, pattern, stops, suitable, state, edit memo))
   }
 
   found
@@ -209,6 +214,7 @@ fn fill_from(
   stops: Stops,
   suitable: [Set<ParticleId>],
   state: [ParticleId],
+  edit memo: Memo?,
 ) -> List<Placement> {
   proved require final_states.is_state_of_size(
     event, stops, pattern, parent, pattern.daughters.size, state,
@@ -248,7 +254,7 @@ fn fill_from(
   }
 
   narrowed = suitable.map(ids => state.filter(id => ids.has(id)))
-  filled = fill_places(event, parent, pattern, stops, narrowed)
+  filled = fill_places(event, parent, pattern, stops, narrowed, edit memo)
   prove every placement in filled { fits(event, stops, pattern, placement) } by {
     prove every i, top in tops_of(placement.daughters) { narrowed[i].has(top) and state.has(top) }
     uses_whole_state(event, stops, pattern, parent, state, tops_of(placement.daughters))
@@ -305,6 +311,7 @@ fn fill_places(
   pattern: Pattern,
   stops: Stops,
   candidates: [List<ParticleId>],
+  edit memo: Memo?,
 ) -> List<Placement> {
   proved require candidates.size == pattern.daughters.size
   claim every found in result {
@@ -322,7 +329,7 @@ fn fill_places(
   usable = assignments.usable_candidates(candidates)
 
   var options = List<List<Placement>>()
-  for at, wanted in pattern.daughters {
+  for at in 0..pattern.daughters.size {
     invariant options.size == at and every i in 0..at {
       are_options(event, stops, usable[i], pattern.daughters[i], options[i])
     }
@@ -332,7 +339,9 @@ fn fill_places(
     }
 
     var found = List<Placement>()
-    for daughter in usable[at] { found.append(find_at(event, daughter, wanted, stops)) }
+    for daughter in usable[at] {
+      found.append(find_once(event, daughter, pattern, at, stops, edit memo))
+    }
 
     options.push(found)
   }
@@ -347,6 +356,24 @@ fn fill_places(
   }
 
   combine(parent, options, pattern.may_pass_through)
+}
+
+// Returns the placements that fill one of a decay's places with this daughter at the top. A
+// daughter can be in a great many final states, and its own decay can be costly to search.
+fn find_once(
+  event: Event,
+  daughter: ParticleId,
+  pattern: Pattern,
+  place: Size,
+  stops: Stops,
+  edit memo: Memo?,
+) -> List<Placement> {
+  wanted = pattern.daughters[place]
+  if edit memo is some(listed) and not wanted.daughters.is_empty() {
+    listed.get_or_insert_by((place, daughter), () => find_at(event, daughter, wanted, stops))
+  } else {
+    find_at(event, daughter, wanted, stops)
+  }
 }
 
 fn without_repeats(take placements: List<Placement>) -> List<Placement> {
