@@ -14,8 +14,8 @@ seconds=20
 # Checks how many matches a pattern has in one event. They all have to be of one decay.
 expect_quick() {
   echo "$2" > events
-  (ulimit -t $seconds; "$PROGRAM" events --counts "$3" > out) ||
-    { echo "didn't finish in $seconds s: $3" | cut -c 1-200; exit 1; }
+  (ulimit -t $seconds; "$PROGRAM" events --counts "$3" > out 2> err) ||
+    { echo "failed, or took over $seconds s: $3" | cut -c 1-200; cat err; exit 1; }
   actual=$(awk 'END { print $1, $2, $3, $4 }' out)
   [ "$actual" = "$1 0 1 1" ] || { echo "expected $1 0 1 1, but got $actual: $3"; exit 1; }
 }
@@ -75,7 +75,7 @@ done
 # There are many identical daughters, and one to spare. They may be sub-decays, be written among
 # others, or have siblings that compete with each other.
 rivals='[a -> b] [a -> b ...]'
-for outer in direct; do
+for outer in $styles; do
   for one in g '[a -> g]'; do
     expect_quick 601 "X -> $(repeat "$one" 601)" "$(decay $outer X "$(repeat "$one" 600)")"
     expect_quick 601 "X -> $(repeat "$one c" 600) $one" "$(decay $outer X "$(repeat "c $one" 600)")"
