@@ -145,7 +145,7 @@ fn share_out(places: [Place]) -> List<Choices> {
 }
 
 // Returns the kinds that have a daughter in common with another kind, or in two of their options.
-fn contested_kinds(places: [Place]) -> Set<Size> {
+pub fn contested_kinds(places: [Place]) -> Set<Size> {
   var first_uses = Map<ParticleId, (Size, Size)>(), contested = Set<Size>()
   for place in places {
     for option, daughter in place.options {

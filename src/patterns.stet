@@ -25,6 +25,10 @@ pub fn Pattern.needs_final_state(self) -> Bool {
   (@may_pass_through or not @only.is_empty()) and not @daughters.is_empty()
 }
 
+pub fn Pattern.has_sub_decay(self) -> Bool {
+  @daughters.any(daughter => not daughter.daughters.is_empty())
+}
+
 // Returns whether a particle has the right name and number of daughters. It doesn't look at what
 // those daughters are.
 pub fn Pattern.accepts(self, name: Str, daughter_count: Size) -> Bool {

@@ -168,6 +168,10 @@ pub fn find_at(
 // What's been listed for one decay's places, by the place and the daughter that fills it.
 type Memo = Map<(Size, ParticleId), List<Placement>>
 
+// The particles that suit a place, and whether one of them suits a place that's written
+// differently.
+data Suitors { ids: Set<ParticleId>, is_contested: Bool }
+
 // Shares out each final state among the places, just as if it were the parent's own daughters.
 fn fill_from_final_states(
   event: Event,
@@ -186,7 +190,7 @@ fn fill_from_final_states(
     if real.particle == parent and fits(event, stops, pattern, real) { includes(result, real) }
   }
 
-  suitable = candidates.map(ids => Set.of(ids))
+  suitors = if pattern.has_sub_decay() { to_suitors(pattern, candidates) } else { [] }
   states = final_states.list_all(event, parent, pattern, stops, candidates)
   var memo: Memo? = if states.size > 1 { Memo() } else { none }
   var found = List<Placement>()
@@ -201,7 +205,7 @@ fn fill_from_final_states(
       }
     }
 
-    found.append(fill_from(event, parent, pattern, stops, suitable, state, edit memo))
+    found.append(fill_from(event, parent, pattern, stops, suitors, state, edit memo))
   }
 
   found
@@ -212,17 +216,19 @@ fn fill_from(
   parent: ParticleId,
   pattern: Pattern,
   stops: Stops,
-  suitable: [Set<ParticleId>],
+  suitors: [Suitors],
   state: [ParticleId],
   edit memo: Memo?,
 ) -> List<Placement> {
   proved require final_states.is_state_of_size(
     event, stops, pattern, parent, pattern.daughters.size, state,
   )
-  proved require event.particles.get(parent)?.name == pattern.name and suitable.size == state.size
-  proved require every real: Placement {
-    if real.particle == parent and fits(event, stops, pattern, real) {
-      every i, daughter in real.daughters { suitable[i].has(daughter.particle) }
+  proved require event.particles.get(parent)?.name == pattern.name
+  proved require if pattern.has_sub_decay() {
+    suitors.size == state.size and every real: Placement {
+      if real.particle == parent and fits(event, stops, pattern, real) {
+        every i, daughter in real.daughters { suitors[i].ids.has(daughter.particle) }
+      }
     }
   }
 
@@ -238,7 +244,8 @@ fn fill_from(
     }
   }
 
-  if fill_by_name(event, parent, pattern, state) is some(placement) {
+  if not pattern.has_sub_decay() {
+    placement = fill_by_name(event, parent, pattern, state)
     proof names_fit(event, stops, pattern, state, placement)
     prove every real: Placement {
       if real.particle == parent
@@ -253,7 +260,7 @@ fn fill_from(
     return [placement]
   }
 
-  narrowed = suitable.map(ids => state.filter(id => ids.has(id)))
+  narrowed = narrow(suitors, state)
   filled = fill_places(event, parent, pattern, stops, narrowed, edit memo)
   prove every placement in filled { fits(event, stops, pattern, placement) } by {
     prove every i, top in tops_of(placement.daughters) { narrowed[i].has(top) and state.has(top) }
@@ -271,20 +278,48 @@ fn fill_from(
   filled
 }
 
-// Returns none unless the places are all bare names. A final state is then just one match, so
-// there's nothing to search.
+fn to_suitors(pattern: Pattern, candidates: [List<ParticleId>]) -> List<Suitors> {
+  places = List.filled_by(candidates.size, at => Place {
+    options: candidates[at],
+    kind: pattern.daughters[..at].find(pattern.daughters[at]) else at,
+  })
+
+  contested = assignments.contested_kinds(places)
+  places.map(place => Suitors {
+    ids: Set.of(place.options),
+    is_contested: contested.has(place.kind),
+  })
+}
+
+// Returns each place's candidates within one final state. Identical places that aren't contested
+// would only swap theirs, so each is just given the first that's left.
+fn narrow(suitors: [Suitors], state: [ParticleId]) -> List<List<ParticleId>> {
+  var unplaced = copy state, narrowed = List<List<ParticleId>>()
+  for place in suitors {
+    if place.is_contested {
+      narrowed.push(state.filter(id => place.ids.has(id)))
+    } else {
+      index = unplaced.find_where(id => place.ids.has(id))
+        else panic("a final state has a daughter for each place")
+      narrowed.push([unplaced.remove(index)])
+    }
+  }
+
+  narrowed
+}
+
+// When the places are all bare names, a final state is just one match, so there's nothing to
+// search.
 fn fill_by_name(
   event: Event,
   parent: ParticleId,
   pattern: Pattern,
   state: [ParticleId],
-) -> Placement? {
-  proved require state.all_distinct(id => id)
-  claim if result is some(placement) {
-    placement.particle == parent
-      and placement.daughters.size == pattern.daughters.size
-      and are_named(event, pattern, state, placement.daughters)
-  }
+) -> Placement {
+  proved require state.all_distinct(id => id) and not pattern.has_sub_decay()
+  claim result.particle == parent
+    and result.daughters.size == pattern.daughters.size
+    and are_named(event, pattern, state, result.daughters)
 
   var unplaced = copy state, daughters = List<Placement>()
   for wanted in pattern.daughters {
@@ -293,8 +328,8 @@ fn fill_by_name(
       state.has(id) and every daughter in daughters { daughter.particle != id }
     }
 
-    if not wanted.daughters.is_empty() { return none }
-    index = try unplaced.find_where(id => event.particles[id].name == wanted.name)
+    index = unplaced.find_where(id => event.particles[id].name == wanted.name)
+      else panic("a final state has a daughter for each place")
     daughters.push(Placement {
       particle: unplaced.remove(index),
       may_pass_through: wanted.may_pass_through,
@@ -497,6 +532,14 @@ fn combine(
 
   claim every real: Placement {
     if is_made_of(parent, options, real) { includes(result, real) }
+  }
+
+  // Most decays leave no choice.
+  if options.all(placements => placements.size == 1) {
+    daughters = options.map(placements => placements[0])
+    if Set.of(daughters.map(daughter => daughter.particle)).size == daughters.size {
+      return [Placement { particle: parent, daughters, may_pass_through }]
+    }
   }
 
   places = to_places(options)
