@@ -2,7 +2,7 @@
 import graph
 import ./events { ParticleId }
 
-part proofs/assignments
+part proofs/assignments, proofs/runs
 
 pub data Place {
   // The daughter that each of this place's options takes. Several options in a row may take the
@@ -80,7 +80,25 @@ pub fn list_all(places: [Place]) -> List<Choices> {
     kind: places[at].kind,
   })
 
-  share_out(by_run).flat_map(chosen => ways_within(runs, chosen))
+  prove are_by_run(places, runs, by_run)
+  shares = share_out(by_run)
+  ways = shares.flat_map(chosen => ways_within(runs, chosen))
+  prove every choices in ways { choices.size == places.size and is_valid(places, choices) } by {
+    if shares.find_where(chosen => is_within(runs, chosen, choices, places.size)) is some(at) {
+      runs_keep_validity(places, runs, by_run, shares[at], choices)
+    }
+  }
+
+  prove every way: Choices {
+    if kinds_agree(places) and is_rising_way(places, way) { ways.has(way) }
+  } by {
+    way_has_runs(places, runs, by_run, way)
+    if shares.find_where(chosen => is_within(runs, chosen, way, places.size)) is some(at) {
+      prove ways_within(runs, shares[at]).has(way)
+    }
+  }
+
+  ways
 }
 
 // The options from `start` to `end` all take this daughter.
@@ -91,8 +109,13 @@ fn has_long_run(options: [ParticleId]) -> Bool {
 }
 
 fn to_runs(options: [ParticleId]) -> List<Run> {
+  claim are_runs(options, result, options.size)
+
   var runs = List<Run>(), start: Size = 0
   for at, daughter in options {
+    invariant start <= at and are_runs(options, runs, start)
+    invariant every option in start..at { options.get(at) == options[option] }
+
     if options.get(at + 1) != daughter {
       runs.push(Run { daughter, start, end: at + 1 })
       start = at + 1
@@ -104,20 +127,73 @@ fn to_runs(options: [ParticleId]) -> List<Run> {
 
 // Returns every way to take an option from the run that's chosen for each place.
 fn ways_within(runs: [List<Run>], chosen: [Size]) -> List<Choices> {
+  claim every choices in result { is_within(runs, chosen, choices, chosen.size) }
+  claim every way: Choices {
+    if is_within(runs, chosen, way, chosen.size) { result.has(way) }
+  }
+
   var ways: List<Choices> = [[]]
   for at, choice in chosen {
-    run = runs[at][choice]
-    var longer_ways = List<Choices>()
-    for choices in take ways { add_longer(edit longer_ways, choices, run.start, run.end) }
-    ways = longer_ways
+    invariant every choices in ways { is_within(runs, chosen, choices, at) }
+    invariant every way: Choices {
+      if is_within(runs, chosen, way, chosen.size) { has_start(ways, way, at) }
+    }
+
+    ways = lengthen(ways, none, runs[at][choice].start, runs[at][choice].end)
   }
 
   ways
 }
 
+// Follows each way with each option from `start` to `end` that's above its choice for `previous`.
+fn lengthen(take ways: List<Choices>, previous: Int?, start: Size, end: Int) -> List<Choices> {
+  claim every longer in result {
+    any choices in old ways {
+      follows(longer, choices, lowest(choices, previous, start), end)
+    }
+  }
+
+  claim every way: Choices {
+    every choices in old ways {
+      if goes_on(way, choices, lowest(choices, previous, start), end) {
+        has_start(result, way, choices.size + 1)
+      }
+    }
+  }
+
+  var longer_ways = List<Choices>()
+  for at, choices in take ways {
+    invariant every longer in longer_ways {
+      any done in old ways { follows(longer, done, lowest(done, previous, start), end) }
+    }
+
+    invariant every way: Choices {
+      every i in 0..at {
+        if goes_on(way, (old ways)[i], lowest((old ways)[i], previous, start), end) {
+          has_start(longer_ways, way, (old ways)[i].size + 1)
+        }
+      }
+    }
+
+    first = if previous is some(place) { max(start, choices[place] + 1) } else { start }
+    add_longer(edit longer_ways, choices, first, end)
+  }
+
+  longer_ways
+}
+
 // Adds these choices, followed by each of the options from `start` to `end`. The last one takes the
 // list itself, so nothing is copied unless the search branches.
 fn add_longer(edit ways: List<Choices>, take choices: Choices, start: Size, end: Int) {
+  claim every kept in old ways { ways.has(kept) }
+  claim every longer in ways {
+    (old ways).has(longer) or follows(longer, old choices, start, end)
+  }
+
+  claim every way: Choices {
+    if goes_on(way, old choices, start, end) { has_start(ways, way, (old choices).size + 1) }
+  }
+
   if start >= end { return }
   for option in start..end - 1 { ways.push(choices + [option]) }
   choices.push(end - 1)
@@ -134,6 +210,8 @@ fn share_out(places: [Place]) -> List<Choices> {
   contested = contested_kinds(places)
   var ways: List<Choices> = [[]]
   for filled, place in places {
+    invariant are_ways(places, filled, ways)
+
     ways = if contested.has(place.kind) {
       fill_contested(places, contested, filled, ways)
     } else {
@@ -144,13 +222,39 @@ fn share_out(places: [Place]) -> List<Choices> {
   ways
 }
 
+// Whether a place's daughters are only options for its own kind, and each in just one position.
+pub spec fn is_uncontested(places: [Place], at: Int) -> Bool {
+  0 <= at < places.size and every other in places {
+    every a, daughter in places[at].options {
+      every b, others in other.options {
+        if daughter == others { other.kind == places[at].kind and a == b }
+      }
+    }
+  }
+}
+
 // Returns the kinds that have a daughter in common with another kind, or in two of their options.
 pub fn contested_kinds(places: [Place]) -> Set<Size> {
+  claim every at, place in places { result.has(place.kind) or is_uncontested(places, at) }
+
   var first_uses = Map<ParticleId, (Size, Size)>(), contested = Set<Size>()
-  for place in places {
+  for at, place in places {
+    invariant every i in 0..at {
+      is_noted(first_uses, contested, places[i], places[i].options.size)
+    }
+
     for option, daughter in place.options {
+      invariant every i in 0..at {
+        is_noted(first_uses, contested, places[i], places[i].options.size)
+      }
+
+      invariant is_noted(first_uses, contested, place, option)
+
       first_use = first_uses.get_or_insert(daughter, (place.kind, option))
-      if first_use != (place.kind, option) { contested.extend([first_use.0, place.kind]) }
+      if first_use != (place.kind, option) {
+        contested.add(first_use.0)
+        contested.add(place.kind)
+      }
     }
   }
 
@@ -159,21 +263,26 @@ pub fn contested_kinds(places: [Place]) -> Set<Size> {
 
 // Returns how many of a place's options leave a higher one for each later place of its kind.
 fn room_for(places: [Place], at: Size) -> Int {
-  places[at].options.size - places[at + 1..].count(later => later.kind == places[at].kind)
+  claim leaves_room_below(places, at, result)
+
+  end = places[at].options.size - places[at + 1..].count(later => later.kind == places[at].kind)
+  prove every way: Choices {
+    if kinds_agree(places) and is_rising_way(places, way) { way[at] < end }
+  } by {
+    leaves_room(places, way, places[at].kind, at, at + 1)
+  }
+
+  end
 }
 
 // Only places of its own kind can take this one's daughters. So every choice that rises and leaves
 // room will do, and there's nothing to look up.
 fn fill_uncontested(places: [Place], at: Size, take ways: List<Choices>) -> List<Choices> {
-  previous = places[..at].find_last_where(earlier => earlier.kind == places[at].kind)
-  end = room_for(places, at)
-  var longer_ways = List<Choices>()
-  for choices in take ways {
-    start = if previous is some(earlier) { choices[earlier] + 1 } else { 0 }
-    add_longer(edit longer_ways, choices, start, end)
-  }
+  proved require is_uncontested(places, at) and are_ways(places, at, ways)
+  claim are_ways(places, at + 1, result)
 
-  longer_ways
+  previous = places[..at].find_last_where(earlier => earlier.kind == places[at].kind)
+  lengthen(ways, previous, 0, room_for(places, at))
 }
 
 fn fill_contested(
@@ -182,14 +291,29 @@ fn fill_contested(
   at: Size,
   ways: [Choices],
 ) -> List<Choices> {
+  proved require are_ways(places, at, ways)
+  claim are_ways(places, at + 1, result)
+
   end = room_for(places, at)
-  ways.flat_map(choices => fill_next(places, contested, choices, end))
+  longer_ways = ways.flat_map(choices => fill_next(places, contested, choices, end))
+  prove every way: Choices {
+    if kinds_agree(places) and is_rising_way(places, way) {
+      any longer in longer_ways { leads_to(places, longer, way) }
+    }
+  } by {
+    if ways.find_where(choices => leads_to(places, choices, way)) is some(index) {
+      prove every longer in fill_next(places, contested, ways[index], end) {
+        longer_ways.has(longer)
+      }
+    }
+  }
+
+  longer_ways
 }
 
 fn fill_next(places: [Place], contested: Set<Size>, choices: Choices, end: Int) -> List<Choices> {
-  proved require choices.size < places.size and is_valid(places, choices)
-  proved require end == room_for(places, choices.size)
-  claim every longer in result { longer.size == choices.size + 1 and is_valid(places, longer) }
+  proved require leaves_room_below(places, choices.size, end) and rises(places, choices)
+  claim every longer in result { longer.size == choices.size + 1 and rises(places, longer) }
   claim every way: Choices {
     if kinds_agree(places) and leads_to(places, choices, way) {
       any longer in result { leads_to(places, longer, way) }
@@ -205,7 +329,6 @@ fn fill_next(places: [Place], contested: Set<Size>, choices: Choices, end: Int) 
       any longer in ways { leads_to(places, longer, way) }
     }
   } by {
-    leaves_room(places, way, place.kind, choices.size, choices.size + 1)
     later_choice_is_open(places, choices, way, choices.size)
   }
 
@@ -238,6 +361,10 @@ fn open_options(places: [Place], choices: [Size], place: Place) -> List<Size> {
       and every i, choice in choices { places[i].options[choice] != place.options[option] }
   }
 
+  claim if rises(places, choices) {
+    every option in result { is_open(places, choices, place, option) }
+  }
+
   claim every option in 0..place.options.size {
     if is_open(places, choices, place, option) { result.has(option) }
   }
@@ -251,6 +378,10 @@ fn open_options(places: [Place], choices: [Size], place: Place) -> List<Size> {
 
     invariant first == 0
       or any j in 0..i { places[j].kind == place.kind and first == choices[j] + 1 }
+
+    invariant every j in 0..i {
+      if rises(places, choices) and places[j].kind == place.kind { choices[j] < first }
+    }
 
     taken.add(places[i].options[choice])
     if places[i].kind == place.kind { first = choice + 1 }
@@ -271,19 +402,26 @@ fn can_finish(places: [Place], contested: Set<Size>, choices: [Size]) -> Bool {
     if leads_to(places, choices, way) { result }
   }
 
-  var candidates = List<List<ParticleId>>()
-  for place in places[choices.size..] {
-    if not contested.has(place.kind) { continue }
-    candidates.push(open_options(places, choices, place).map(option => place.options[option]))
+  var later = List<Size>()
+  for at in choices.size..places.size {
+    invariant later.all_distinct(each => each) and every each in later { choices.size <= each < at }
+
+    if contested.has(places[at].kind) { later.push(at) }
   }
+
+  candidates = later.map(at => {
+    open_options(places, choices, places[at]).map(option => places[at].options[option])
+  })
 
   prove every way: Choices {
     if leads_to(places, choices, way) {
       any picks: List<ParticleId> { is_filling(candidates, picks) }
     }
   } by {
-    spec picks = range_list(choices.size, places.size).map(at => places[at].options[way[at]])
-    prove every i in 0..picks.size { candidates[i].has(picks[i]) }
+    spec picks = later.map(at => places[at].options[way[at]])
+    prove every i in 0..picks.size { candidates[i].has(picks[i]) } by {
+      later_choice_is_open(places, choices, way, later[i])
+    }
   }
 
   can_fill(candidates)

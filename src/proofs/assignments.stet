@@ -7,6 +7,70 @@ spec fn leads_to(places: [Place], choices: [Size], way: [Size]) -> Bool {
     and every i in 0..choices.size { choices[i] == way[i] }
 }
 
+spec fn rises(places: [Place], choices: [Size]) -> Bool {
+  is_valid(places, choices) and every i in 0..choices.size {
+    every j in 0..i {
+      if places[j].kind == places[i].kind { choices[j] < choices[i] }
+    }
+  }
+}
+
+// Whether these are rising choices for this many places, and each rising way starts with one.
+spec fn are_ways(places: [Place], filled: Int, ways: [Choices]) -> Bool {
+  (every choices in ways { choices.size == filled and rises(places, choices) })
+    and every way: Choices {
+      if kinds_agree(places) and is_rising_way(places, way) {
+        any choices in ways { leads_to(places, choices, way) }
+      }
+    }
+}
+
+// Whether `way` starts with these choices, and its next is from `start` to `end`.
+spec fn goes_on(way: [Size], choices: [Size], start: Int, end: Int) -> Bool {
+  choices.size < way.size
+    and start <= way[choices.size] < end
+    and every i in 0..choices.size { choices[i] == way[i] }
+}
+
+spec fn follows(longer: [Size], choices: [Size], start: Int, end: Int) -> Bool {
+  longer.size == choices.size + 1 and goes_on(longer, choices, start, end)
+}
+
+spec fn has_start(ways: [Choices], way: [Size], size: Int) -> Bool {
+  size <= way.size and any choices in ways {
+    choices.size == size and every i in 0..size { choices[i] == way[i] }
+  }
+}
+
+spec fn lowest(choices: [Size], previous: Int?, start: Int) -> Int {
+  if previous is some(at) and 0 <= at < choices.size and choices[at] >= start {
+    choices[at] + 1
+  } else {
+    start
+  }
+}
+
+// Whether each of a place's first few options is its daughter's first use, or both are contested.
+spec fn is_noted(
+  first_uses: Map<ParticleId, (Size, Size)>,
+  contested: Set<Size>,
+  place: Place,
+  count: Int,
+) -> Bool {
+  count <= place.options.size and every option in 0..count {
+    first_uses.get(place.options[option]) is some(first)
+      and ((first.0 == place.kind and first.1 == option)
+        or (contested.has(first.0) and contested.has(place.kind)))
+  }
+}
+
+// Whether every rising way's choice for this place is below `end`.
+spec fn leaves_room_below(places: [Place], at: Int, end: Int) -> Bool {
+  0 <= at < places.size and end <= places[at].options.size and every way: Choices {
+    if kinds_agree(places) and is_rising_way(places, way) { way[at] < end }
+  }
+}
+
 // Whether an option's daughter is free, and it comes after each choice for a place of its kind.
 spec fn is_open(places: [Place], choices: [Size], place: Place, option: Int) -> Bool {
   is_valid(places, choices) and 0 <= option < place.options.size and every i in 0..choices.size {
