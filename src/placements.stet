@@ -5,7 +5,7 @@ import ./final_states
 import ./patterns { Pattern }
 import ./stops { Stops }
 
-part proofs/placements, proofs/completeness, proofs/fillings
+part proofs/placements, proofs/completeness, proofs/fillings, proofs/narrowing
 
 // The particles that fill a pattern's places. It has the pattern's shape, order and arrows.
 pub data Placement {
@@ -195,6 +195,7 @@ fn fill_from_final_states(
   var memo: Memo? = if states.size > 1 { Memo() } else { none }
   var found = List<Placement>()
   for at, state in states {
+    invariant is_memo(event, stops, pattern, memo)
     invariant every real: Placement {
       every i in 0..at {
         if real.particle == parent
@@ -224,14 +225,9 @@ fn fill_from(
     event, stops, pattern, parent, pattern.daughters.size, state,
   )
   proved require event.particles.get(parent)?.name == pattern.name
-  proved require if pattern.has_sub_decay() {
-    suitors.size == state.size and every real: Placement {
-      if real.particle == parent and fits(event, stops, pattern, real) {
-        every i, daughter in real.daughters { suitors[i].ids.has(daughter.particle) }
-      }
-    }
-  }
-
+  proved require is_memo(event, stops, pattern, memo)
+  proved require if pattern.has_sub_decay() { are_suitors(event, stops, parent, pattern, suitors) }
+  claim is_memo(event, stops, pattern, memo)
   claim every found in result {
     found.particle == parent and fits(event, stops, pattern, found)
   }
@@ -271,14 +267,22 @@ fn fill_from(
     if real.particle == parent
         and fits(event, stops, pattern, real)
         and final_states.have_same_particles(state, tops_of(real.daughters)) {
-      fills(event, stops, pattern, narrowed, real)
+      includes(filled, real)
     }
+  } by {
+    narrowing_loses_nothing(event, stops, pattern, suitors, state, narrowed, real)
   }
 
   filled
 }
 
 fn to_suitors(pattern: Pattern, candidates: [List<ParticleId>]) -> List<Suitors> {
+  proved require candidates.size == pattern.daughters.size
+  claim are_contests_marked(pattern, result)
+  claim every i, ids in candidates {
+    every id in ids { result[i].ids.has(id) }
+  }
+
   places = List.filled_by(candidates.size, at => Place {
     options: candidates[at],
     kind: pattern.daughters[..at].find(pattern.daughters[at]) else at,
@@ -294,8 +298,17 @@ fn to_suitors(pattern: Pattern, candidates: [List<ParticleId>]) -> List<Suitors>
 // Returns each place's candidates within one final state. Identical places that aren't contested
 // would only swap theirs, so each is just given the first that's left.
 fn narrow(suitors: [Suitors], state: [ParticleId]) -> List<List<ParticleId>> {
+  proved require state.all_distinct(id => id)
+  claim result.size == suitors.size and is_narrowed(suitors, state, result)
+
   var unplaced = copy state, narrowed = List<List<ParticleId>>()
-  for place in suitors {
+  for at, place in suitors {
+    invariant narrowed.size == at and is_narrowed(suitors, state, narrowed)
+    invariant unplaced.all_distinct(id => id)
+    invariant every id in unplaced {
+      state.has(id) and every i in 0..at { suitors[i].is_contested or narrowed[i][0] != id }
+    }
+
     if place.is_contested {
       narrowed.push(state.filter(id => place.ids.has(id)))
     } else {
@@ -348,7 +361,8 @@ fn fill_places(
   candidates: [List<ParticleId>],
   edit memo: Memo?,
 ) -> List<Placement> {
-  proved require candidates.size == pattern.daughters.size
+  proved require candidates.size == pattern.daughters.size and is_memo(event, stops, pattern, memo)
+  claim is_memo(event, stops, pattern, memo)
   claim every found in result {
     found.particle == parent and fills(event, stops, pattern, candidates, found)
   }
@@ -365,6 +379,7 @@ fn fill_places(
 
   var options = List<List<Placement>>()
   for at in 0..pattern.daughters.size {
+    invariant is_memo(event, stops, pattern, memo)
     invariant options.size == at and every i in 0..at {
       are_options(event, stops, usable[i], pattern.daughters[i], options[i])
     }
@@ -403,6 +418,10 @@ fn find_once(
   stops: Stops,
   edit memo: Memo?,
 ) -> List<Placement> {
+  proved require place < pattern.daughters.size and is_memo(event, stops, pattern, memo)
+  claim is_memo(event, stops, pattern, memo)
+  claim are_all_fits(event, stops, daughter, pattern.daughters[place], result)
+
   wanted = pattern.daughters[place]
   if edit memo is some(listed) and not wanted.daughters.is_empty() {
     listed.get_or_insert_by((place, daughter), () => find_at(event, daughter, wanted, stops))

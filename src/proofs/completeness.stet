@@ -40,6 +40,30 @@ spec fn are_options(
   }
 }
 
+// Whether these fit with `top` at their tops, and include every placement that does.
+spec fn are_all_fits(
+  event: Event,
+  stops: Stops,
+  top: ParticleId,
+  pattern: Pattern,
+  found: [Placement],
+) -> Bool {
+  (every placement in found {
+    placement.particle == top and fits(event, stops, pattern, placement)
+  })
+    and every real: Placement {
+      if real.particle == top and fits(event, stops, pattern, real) { includes(found, real) }
+    }
+}
+
+spec fn is_memo(event: Event, stops: Stops, pattern: Pattern, memo: Memo?) -> Bool {
+  listed = memo else return true
+  every key, found in listed {
+    key.0 < pattern.daughters.size
+      and are_all_fits(event, stops, key.1, pattern.daughters[key.0], found)
+  }
+}
+
 spec fn is_made_of(parent: ParticleId, options: [List<Placement>], real: Placement) -> Bool {
   real.particle == parent
     and real.daughters.size == options.size
