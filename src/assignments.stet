@@ -114,7 +114,6 @@ fn to_runs(options: [ParticleId]) -> List<Run> {
   var runs = List<Run>(), start: Size = 0
   for at, daughter in options {
     invariant start <= at and are_runs(options, runs, start)
-    invariant every option in start..at { options.get(at) == options[option] }
 
     if options.get(at + 1) != daughter {
       runs.push(Run { daughter, start, end: at + 1 })
@@ -134,7 +133,6 @@ fn ways_within(runs: [List<Run>], chosen: [Size]) -> List<Choices> {
 
   var ways: List<Choices> = [[]]
   for at, choice in chosen {
-    invariant every choices in ways { is_within(runs, chosen, choices, at) }
     invariant every way: Choices {
       if is_within(runs, chosen, way, chosen.size) { has_start(ways, way, at) }
     }
@@ -162,19 +160,7 @@ fn lengthen(take ways: List<Choices>, previous: Int?, start: Size, end: Int) -> 
   }
 
   var longer_ways = List<Choices>()
-  for at, choices in take ways {
-    invariant every longer in longer_ways {
-      any done in old ways { follows(longer, done, lowest(done, previous, start), end) }
-    }
-
-    invariant every way: Choices {
-      every i in 0..at {
-        if goes_on(way, (old ways)[i], lowest((old ways)[i], previous, start), end) {
-          has_start(longer_ways, way, (old ways)[i].size + 1)
-        }
-      }
-    }
-
+  for choices in take ways {
     first = if previous is some(place) { max(start, choices[place] + 1) } else { start }
     add_longer(edit longer_ways, choices, first, end)
   }
@@ -210,6 +196,7 @@ fn share_out(places: [Place]) -> List<Choices> {
   contested = contested_kinds(places)
   var ways: List<Choices> = [[]]
   for filled, place in places {
+    // The prover doesn't need this, but it's why no way is lost.
     invariant are_ways(places, filled, ways)
 
     ways = if contested.has(place.kind) {

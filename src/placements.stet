@@ -195,7 +195,6 @@ fn fill_from_final_states(
   var memo: Memo? = if states.size > 1 { Memo() } else { none }
   var found = List<Placement>()
   for at, state in states {
-    invariant is_memo(event, stops, pattern, memo)
     invariant every real: Placement {
       every i in 0..at {
         if real.particle == parent
@@ -259,7 +258,6 @@ fn fill_from(
   narrowed = narrow(suitors, state)
   filled = fill_places(event, parent, pattern, stops, narrowed, edit memo)
   prove every placement in filled { fits(event, stops, pattern, placement) } by {
-    prove every i, top in tops_of(placement.daughters) { narrowed[i].has(top) and state.has(top) }
     uses_whole_state(event, stops, pattern, parent, state, tops_of(placement.daughters))
   }
 
@@ -379,7 +377,6 @@ fn fill_places(
 
   var options = List<List<Placement>>()
   for at in 0..pattern.daughters.size {
-    invariant is_memo(event, stops, pattern, memo)
     invariant options.size == at and every i in 0..at {
       are_options(event, stops, usable[i], pattern.daughters[i], options[i])
     }

@@ -68,7 +68,6 @@ proof fn reordering_keeps_sum(a: [Placement], b: [Placement], id: ParticleId) {
 
   if a.last() is some(last) and b.find(last) is some(at) {
     reordering_keeps_sum(a[..a.size - 1], b.without(at), id)
-    sum_without(b, at, daughter => places_filled_by(id, daughter))
   }
 }
 

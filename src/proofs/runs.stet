@@ -44,11 +44,6 @@ proof fn runs_keep_validity(
   require are_by_run(places, runs, by_run), is_valid(by_run, chosen)
   require is_within(runs, chosen, choices, places.size)
   claim is_valid(places, choices)
-
-  prove every i in 0..places.size {
-    choices[i] < places[i].options.size
-      and places[i].options[choices[i]] == by_run[i].options[chosen[i]]
-  }
 }
 
 spec fn run_of(runs: [Run], option: Int) -> Size {
@@ -70,5 +65,4 @@ proof fn way_has_runs(places: [Place], runs: [List<Run>], by_run: [Place], way: 
   spec chosen = range_list(0, way.size).map(at => run_of(runs[at], way[at]))
   prove is_within(runs, chosen, way, places.size)
   prove every i in 0..way.size { by_run[i].options[chosen[i]] == places[i].options[way[i]] }
-  prove is_rising_way(by_run, chosen)
 }
