@@ -50,6 +50,7 @@ None.
 - A pattern may run over several lines, and so may the one event that `parse_event` is given.
 - Matches are printed by event, then by pattern, then by top particle. Those from before a bad event
   have already been printed when the run stops.
+- Where a match's particles could trade places, each place in turn shows the earliest that it can.
 - A written pattern may nest 1,000 decays, which keeps it within the stack. Events have no limit.
 - Events are read one at a time, but all of one pattern's matches in one event are held in memory,
   even with `--counts`. That takes some 450 bytes for a match of five particles. `--total` also

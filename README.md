@@ -61,7 +61,8 @@ this warning with nothing wrong, and a name that's misspelt on only some lines g
 
 ## Counting a final state
 
-`=>` passes through resonances, and `... only gamma` lets in radiated photons but no other mode.
+`=>` passes through resonances, and `... only gamma` lets in extra photons but no other extras. That
+includes a photon from a resonance, as in `D*0 -> D0 gamma`, unless the resonance is `--stable`.
 
     out/decays examples/final_states.txt --conjugate examples/antiparticles.txt \
       'D0 => K- pi+ pi0 ... only gamma'
@@ -131,9 +132,11 @@ only if it fits none of the patterns as they're written.
   pattern's matches until the end of their event.
 - **Many different daughters with particles to spare,** after `=>` or with `only`. The work can
   double with each one, even if nothing matches. Twenty names, each with two particles to choose
-  from, can take 3 seconds and 1 GB. Identical daughters are cheap, and so is depth.
+  from, can take 3 seconds and 1 GB. Depth is cheap, and so are identical daughters, unless the next
+  case applies.
 - **Sibling decays that differ, but fit the same particles.** They're tried in every arrangement, so
-  ten `[a -> b]` beside ten `[a -> b ...]` can take 10 seconds for one match.
+  ten `[a -> b]` beside ten `[a -> b ...]` can take 10 seconds for one match. A bare `a` is such a
+  sibling too, and hundreds of them can take minutes beside one `[a -> b]` that has a choice.
 - **Printing matches in a deep event,** since each line lists all that it passes through. `--counts`
   avoids that.
 
@@ -267,7 +270,8 @@ Where the proofs stop:
   refuse all that they don't understand is only tested.
 - They don't say that a call returns. One with a vast number of matches can run out of time or
   memory, and a pattern that's built in code can be too deep for the stack. An index or a count that
-  went out of range would be caught at run time, and stop the program.
+  went out of range would be caught at run time, and stop the program. So would a final state that
+  lacked a daughter for one of its places.
 - Nor do they say how long it takes.
 
 Only tested:
@@ -288,4 +292,5 @@ Only tested:
   printed. On generated files, its row is compared with the model's, and the rest with a run without
   it.
 - That the search drops dead ends early, and only looks into a daughter for a place that it can
-  have. Both only affect its speed.
+  have. Both only affect its speed. test/speed.sh limits the time of searches with large sub-decays
+  or hundreds of identical daughters, after either arrow and with `only`.
