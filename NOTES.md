@@ -20,10 +20,10 @@ None.
    changes a match, a count or the exit code.
 9. No daughter of a matched decay lies below another, and the decay leaves nothing over but the
    extras that I allowed.
-10. No two matches of a declared decay differ only in their top particle.
-11. The total is the same whatever order I give the patterns in.
-12. With one pattern, the total has that pattern's counts.
-13. Asking for a total changes no match, no warning and no other count.
+10. No two of one pattern's matches of a declared decay differ only in their top particle.
+11. A total counts all my patterns as if they were one, in whatever order I give them. So with one
+    pattern, it has that pattern's counts. Asking for it changes no match, no warning and no other
+    count.
 
 ## Other rules
 - A `--stable` value is a name and nothing else, so one with a space or a comment is refused. The
@@ -34,10 +34,8 @@ None.
   the program, since ignoring those names would silently change a count.
 - Each pattern's row is counted separately, so the same particles can count in two rows. Two matches
   may share some particles.
-- The total counts a set of particles, a top particle or an event once, however many patterns find
-  it. A match is a conjugate there only if it fits none of the patterns as written.
-- Rule 10 is about one pattern. In `Z -> [J/psi -> e+ e-]`, `Z => e+ e-` and `J/psi -> e+ e-` find two
-  different decays, and the total counts both.
+- In `Z -> [J/psi -> e+ e-]`, `Z => e+ e-` and `J/psi -> e+ e-` find two different decays, and the
+  total counts both.
 - `--conjugate` applies to every pattern of the run. A pattern with a particle that the table leaves
   out is refused, since guessing that it's its own antiparticle would silently lose matches.
 - The table may repeat a pair, but not give a particle two antiparticles.
@@ -52,6 +50,5 @@ None.
   have already been printed when the run stops.
 - Where a match's particles could trade places, each place in turn shows the earliest that it can.
 - A written pattern may nest 1,000 decays, which keeps it within the stack. Events have no limit.
-- Events are read one at a time, but all of one pattern's matches in one event are held in memory,
-  even with `--counts`. That takes some 450 bytes for a match of five particles. `--total` also
-  holds the particles of every pattern's matches, until the end of that event.
+- Events are read one at a time, so a long file takes no more memory than its largest event does. A
+  match of five particles takes some 450 bytes.
