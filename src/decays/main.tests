@@ -1,6 +1,7 @@
 // These tests run the real main on a simulated machine.
 import random
 import server/scenarios { CommandResult, run_command, write_file }
+import /src/generators
 import /src/model
 
 const example_events: [u8] = embed "../../examples/events.txt"
@@ -606,8 +607,8 @@ fn random_layout(events: [Text], edit rng: random.Rng) -> Text {
 test "the counts of a whole file agree with the model" (seed: u64, wants_conjugate: Bool)
     with scenarios {
   var rng = random.new(seed)
-  trees = List.filled_by(6, _ => model.random_event(edit rng))
-  wanted = trees[..3].map(tree => model.random_pattern(tree, edit rng))
+  trees = List.filled_by(6, _ => generators.random_event(edit rng))
+  wanted = trees[..3].map(tree => generators.random_pattern(tree, edit rng))
   input = random_layout(trees.map(tree => model.written(tree)), edit rng)
   options = if wants_conjugate { "-c table" } else { "" }
   patterns = wanted.map(pattern => "'{model.written(pattern)}'").join(" ")
@@ -637,9 +638,9 @@ test "the warnings for a whole file agree with the model" (seed: u64, wants_conj
     with scenarios {
   // With few events, and patterns that aren't taken from them, a name is often missing.
   var rng = random.new(seed)
-  trees = List.filled_by(rng.below(3), _ => model.random_event(edit rng))
-  wanted = List.filled_by(3, _ => model.random_event(edit rng))
-    + [model.random_deep_pattern(model.random_cascade(edit rng), edit rng)]
+  trees = List.filled_by(rng.below(3), _ => generators.random_event(edit rng))
+  wanted = List.filled_by(3, _ => generators.random_event(edit rng))
+    + [generators.random_deep_pattern(generators.random_cascade(edit rng), edit rng)]
   stable = List.filled_by(rng.below(4), _ => model.Species.all[rng.below(3)])
   input = random_layout(trees.map(tree => model.written(tree)), edit rng)
   var options = "{if wants_conjugate { "-c table" } else { "" }} {each("", "--counts")}"
@@ -671,9 +672,9 @@ test "the warnings for a whole file agree with the model" (seed: u64, wants_conj
 test "the counts of final states agree with the model" (seed: u64, wants_conjugate: Bool)
     with scenarios {
   var rng = random.new(seed)
-  trees = List.filled_by(6, _ => model.random_cascade(edit rng))
-  wanted = trees[..3].map(tree => model.random_deep_pattern(tree, edit rng))
-  stable = model.some_species(0.3, edit rng)
+  trees = List.filled_by(6, _ => generators.random_cascade(edit rng))
+  wanted = trees[..3].map(tree => generators.random_deep_pattern(tree, edit rng))
+  stable = generators.some_species(0.3, edit rng)
   input = random_layout(trees.map(tree => model.written(tree)), edit rng)
 
   var arguments = if wants_conjugate { "-c table -" } else { "-" }, expected = List<Text>()
@@ -697,9 +698,10 @@ test "the total of overlapping patterns agrees with the model, and changes nothi
 ) with scenarios {
   // The patterns are all taken from one event, so they often share particles.
   var rng = random.new(seed)
-  trees = List.filled_by(6, _ => model.random_cascade(edit rng))
-  wanted = List.filled_by(rng.between(1, 6), _ => model.random_deep_pattern(trees[0], edit rng))
-  stable = model.some_species(0.2, edit rng)
+  trees = List.filled_by(6, _ => generators.random_cascade(edit rng))
+  wanted =
+    List.filled_by(rng.between(1, 6), _ => generators.random_deep_pattern(trees[0], edit rng))
+  stable = generators.some_species(0.2, edit rng)
   input = random_layout(trees.map(tree => model.written(tree)), edit rng)
   Counts { matches, conjugates, decays, events } =
     model.expected_total(wanted, trees, model.Run { wants_conjugate, stable })
