@@ -1,7 +1,7 @@
 // Patterns with `=>` or `only`, and where --stable stops them.
 import server/scenarios { CommandResult, run_command }
 import ../main { with_tool }
-import ./helpers { counts_in, half_warning, matches_in, stable_warnings, warnings }
+import ./helpers { counts_in, matches_in, warning }
 
 test "a final state is found through resonances and radiated photons" with scenarios {
   input = """
@@ -77,10 +77,10 @@ test "the names after `only` are conjugated and warned of" with scenarios {
     outcome = run_command("-c table - 'D*+ -> [D0 => K- ... only pi+ pi0 gamma] pi+'", input: input)
     expect counts_in(outcome) == ["1 1 1 1"]
     expect outcome.stderr
-      == half_warning("pattern 1", "D*+", "D*-")
-        + half_warning("pattern 1", "D0", "anti-D0")
-        + half_warning("pattern 1", "K-", "K+")
-        + warnings(1, ["gamma"])
+      == warning("pattern 1", "D*+", "D*-")
+        + warning("pattern 1", "D0", "anti-D0")
+        + warning("pattern 1", "K-", "K+")
+        + warning("pattern 1", "gamma")
     expect matches_in(outcome)
       == ["line 1, pattern 1 (conjugate): D*-#0 -> [anti-D0#1 => K+#3] pi-#6 via K*+#2"]
   })
@@ -106,7 +106,7 @@ test "a stable particle isn't passed through, but can fill a place or have its o
     expect stable.stdout.contains("line 2, pattern 1: D+#0 => pi+#2 pi+#4 pi-#3 via rho0#1\n")
 
     expect run_command("--stable KS0 --stable KS0 - {patterns}", input: input)
-      == CommandResult { ..plain, stderr: "decays: warning: --stable: KS0 is in no event\n" }
+      == CommandResult { ..plain, stderr: warning("--stable", "KS0") }
   })
 }
 
@@ -115,13 +115,13 @@ test "with --conjugate, a stable particle's antiparticle is stable too" with sce
   input = "B0 -> [D- -> K+ pi- pi-] pi+\n"
   with_tool(() => {
     plain = run_command(arguments, input: input)
-    expect counts_in(plain) == ["1 0 1 1"] and plain.stderr == stable_warnings(["D+"])
+    expect counts_in(plain) == ["1 0 1 1"] and plain.stderr == warning("--stable", "D+")
 
     both = run_command("-c table {arguments}", input: input)
     expect counts_in(both) == ["0 0 0 0"]
     expect both.stderr
-      == half_warning("pattern 1", "anti-B0", "B0")
-        + half_warning("pattern 1", "K-", "K+")
-        + half_warning("--stable", "D+", "D-")
+      == warning("pattern 1", "anti-B0", "B0")
+        + warning("pattern 1", "K-", "K+")
+        + warning("--stable", "D+", "D-")
   })
 }

@@ -16,15 +16,12 @@ pub fn refusal(message: Str, exit_code: u8 = 1) -> CommandResult {
   CommandResult { exit_code, stderr: "decays: {message}\n" }
 }
 
-pub fn warnings(pattern_number: Int, names: [Text]) -> Text {
-  names.map(name => "decays: warning: pattern {pattern_number}: {name} is in no event\n").join("")
+// The warning for a name that no event has. `present` is its antiparticle, if some event has that.
+pub fn warning(source: Str, absent: Str, present: Str? = none) -> Text {
+  ending = if present is some(name) { ", though its antiparticle {name} is" } else { "" }
+  "decays: warning: {source}: {absent} is in no event{ending}\n"
 }
 
-// The warning for a pair of which the events have just one.
-pub fn half_warning(source: Str, absent: Str, present: Str) -> Text {
-  "decays: warning: {source}: {absent} is in no event, though its antiparticle {present} is\n"
-}
-
-pub fn stable_warnings(names: [Text]) -> Text {
-  names.map(name => "decays: warning: --stable: {name} is in no event\n").join("")
+pub fn warnings(source: Str, absent: [Text]) -> Text {
+  absent.map(name => warning(source, name)).join("")
 }

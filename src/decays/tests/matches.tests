@@ -1,7 +1,7 @@
 // The matches and the counts that the command prints.
 import server/scenarios { CommandResult, run_command }
 import ../main { example_events, with_tool }
-import ./helpers { counts_in, warnings }
+import ./helpers { counts_in, warning }
 
 test "matches are printed, and then counts" with scenarios {
   expected = """
@@ -58,7 +58,8 @@ test "an empty file has counts of zero" with scenarios {
 
     """
   with_tool(() => {
-    expect run_command("- Z") == CommandResult { stdout: expected, stderr: warnings(1, ["Z"]) }
+    expect run_command("- Z")
+      == CommandResult { stdout: expected, stderr: warning("pattern 1", "Z") }
   })
 }
 

@@ -1,7 +1,7 @@
 // The row that --total adds.
 import server/scenarios { CommandResult, run_command, write_file }
 import ../main { with_tool }
-import ./helpers { counts_in, refusal, warnings }
+import ./helpers { counts_in, refusal, warning }
 
 test "--total adds a row, in which an event with two modes is one event" with scenarios {
   input = """
@@ -84,8 +84,10 @@ test "an empty file has a total, which a pattern called `total` can be told from
 
     """
   with_tool(() => {
-    expect run_command("- --total total pi0")
-      == CommandResult { stdout: expected, stderr: warnings(1, ["total"]) + warnings(2, ["pi0"]) }
+    expect run_command("- --total total pi0") == CommandResult {
+      stdout: expected,
+      stderr: warning("pattern 1", "total") + warning("pattern 2", "pi0"),
+    }
   })
 }
 
