@@ -125,3 +125,48 @@ test "with --conjugate, a stable particle's antiparticle is stable too" with sce
         + warning("--stable", "D+", "D-")
   })
 }
+
+test "with --conjugate, a meson's mixing has to be written out" with scenarios {
+  input = "D0 -> [anti-D0 -> K+ pi-]\n"
+  patterns = "'D0 => K+ pi-' 'D0 -> [anti-D0 => K+ pi-]'"
+  with_tool(() => {
+    expect counts_in(run_command("- {patterns}", input: input)) == ["1 0 1 1", "1 0 1 1"]
+    expect counts_in(run_command("-c table - {patterns}", input: input)) == ["0 0 0 0", "1 0 1 1"]
+  })
+}
+
+test "a bare name counts each copy of a particle, and `=>` counts only the last" with scenarios {
+  with_tool(() => {
+    outcome = run_command("--total - Z 'Z => mu+ mu-'", input: "Z -> [Z -> [Z -> mu+ mu-]]\n")
+    expect counts_in(outcome) == ["3 0 3 1", "1 0 1 1", "4 0 3 1"]
+  })
+}
+
+test "a copied particle's sub-decay is only found if the decay above it has `=>`" with scenarios {
+  input = "H -> [Z -> [Z -> mu+ mu-]] [Z -> e+ e-]\n"
+  daughters = "[Z => mu+ mu-] [Z => e+ e-]"
+  with_tool(() => {
+    expect counts_in(run_command("- 'H -> {daughters}'", input: input)) == ["0 0 0 0"]
+    expect matches_in(run_command("- 'H => {daughters}'", input: input))
+      == ["line 1, pattern 1: H#0 => [Z#2 => mu+#3 mu-#4] [Z#5 => e+#6 e-#7] via Z#1"]
+  })
+}
+
+test "`only gamma` lets in a resonance's photon, unless the resonance is stable" with scenarios {
+  input = "B- -> [D*0 -> D0 gamma] pi-\n"
+  arguments = "- 'B- => D0 pi- ... only gamma'"
+  with_tool(() => {
+    expect matches_in(run_command(arguments, input: input))
+      == ["line 1, pattern 1: B-#0 => D0#2 pi-#4 via D*0#1"]
+    expect counts_in(run_command("--stable 'D*0' {arguments}", input: input)) == ["0 0 0 0"]
+  })
+}
+
+test "a bare name leaves its sibling sub-decays the particles that they need" with scenarios {
+  input = "B0 -> [pi0 -> gamma gamma] [K_S0 -> [pi0 -> gamma e+ e-] [pi0 -> gamma gamma]]\n"
+  pattern = "B0 => [pi0 -> gamma gamma] pi0 [pi0 -> gamma gamma]"
+  found = "B0#0 => [pi0#1 -> gamma#2 gamma#3] pi0#5 [pi0#9 -> gamma#10 gamma#11] via K_S0#4"
+  with_tool(() => {
+    expect matches_in(run_command("- '{pattern}'", input: input)) == ["line 1, pattern 1: {found}"]
+  })
+}

@@ -87,3 +87,11 @@ test "--counts and --total may be repeated" with scenarios {
     expect counts_in(outcome) == ["2 1 2 2", "2 1 2 2"] and outcome.stderr == ""
   })
 }
+
+test "an event that's wrapped onto a second line is read as two events" with scenarios {
+  with_tool(() => {
+    outcome = run_command("- 'D0 -> K- pi+' 'D0 -> K- pi+ pi0'", input: "D0 -> K- pi+\n  pi0\n")
+    expect outcome.stdout.contains("events read: 2\n") and outcome.stderr == ""
+    expect counts_in(outcome) == ["1 0 1 1", "0 0 0 0"]
+  })
+}

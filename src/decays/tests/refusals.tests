@@ -56,6 +56,18 @@ test "a stable value that isn't one name, or isn't in the table, is refused" wit
   })
 }
 
+test "the table is checked first, then the stable names, and then the patterns" with scenarios {
+  with_tool(() => {
+    write_file("bad", "pi+\n")
+    expect run_command("events -c bad --stable 'a b' 'Z ->'")
+      == refusal("bad:1:4: expected a particle's name")
+    expect run_command("events -c table --stable 'a b' 'Z ->'")
+      == refusal("--stable: `a b` isn't one particle's name")
+    expect run_command("events -c table 'Z ->'")
+      == refusal("pattern 1: expected a particle's name, on line 1, column 5")
+  })
+}
+
 test "a misplaced `=>` or `only` gives no counts" with scenarios {
   (arguments, input) = each(
     ("'D0 => ...'", ""),

@@ -100,3 +100,11 @@ test "a run that prints no counts prints no total" with scenarios {
     expect with_value.exit_code == 2 and with_value.stdout == ""
   })
 }
+
+test "one final state counts twice in a total if it's under two different parents" with scenarios {
+  input = "Z -> [J/psi -> e+ e-]\n"
+  with_tool(() => {
+    expect counts_in(run_command("--total - 'Z => e+ e-' 'J/psi -> e+ e-'", input: input))
+      == ["1 0 1 1", "1 0 1 1", "2 0 2 1"]
+  })
+}
