@@ -1,7 +1,8 @@
 fn names(event: Event) -> List<Text> { event.particles.map(particle => particle.name) }
 
-fn event_error(text: Str) -> Text {
-  _ = parse_event(text) catch e { return "{e.column}: {e.message}" }
+// Returns where and why a reader refuses this text.
+fn refusal_by<T>(reader: fn(Str) -> T fails scan.ParseError, text: Str) -> Text {
+  _ = reader(text) catch e { return "{e.line}:{e.column}: {e.message}" }
   "accepted"
 }
 
@@ -26,24 +27,24 @@ test "names are spelled as physicists spell them" {
 }
 
 test "a malformed event is refused, with the column of the mistake" {
-  expect event_error("") == "1: expected a particle's name"
-  expect event_error("A ->") == "5: expected a particle's name"
-  expect event_error("A -> [b -> ]") == "12: expected a particle's name"
-  expect event_error("A -> b -> c") == "8: expected a particle's name"
-  expect event_error("A -> b ...") == "8: expected a particle's name"
-  expect event_error("A -> b\u{a0}c") == "7: expected a particle's name"
-  expect event_error("A -> b\u{1b}") == "7: expected a particle's name"
-  expect event_error("A b") == "3: expected `->`"
-  expect event_error("A -> [b]") == "8: expected `->`"
-  expect event_error("A -> [b -> c") == "13: expected `]`"
-  expect event_error("A -> b]") == "7: expected the end"
+  expect refusal_by(parse_event, "") == "1:1: expected a particle's name"
+  expect refusal_by(parse_event, "A ->") == "1:5: expected a particle's name"
+  expect refusal_by(parse_event, "A -> [b -> ]") == "1:12: expected a particle's name"
+  expect refusal_by(parse_event, "A -> b -> c") == "1:8: expected a particle's name"
+  expect refusal_by(parse_event, "A -> b ...") == "1:8: expected a particle's name"
+  expect refusal_by(parse_event, "A -> b\u{a0}c") == "1:7: expected a particle's name"
+  expect refusal_by(parse_event, "A -> b\u{1b}") == "1:7: expected a particle's name"
+  expect refusal_by(parse_event, "A b") == "1:3: expected `->`"
+  expect refusal_by(parse_event, "A -> [b]") == "1:8: expected `->`"
+  expect refusal_by(parse_event, "A -> [b -> c") == "1:13: expected `]`"
+  expect refusal_by(parse_event, "A -> b]") == "1:7: expected the end"
 }
 
 test "text that would silently be misread is refused" {
-  expect event_error("D0#1 -> K-#2")
-    == "3: a name can't have a #, and a comment needs a space first"
-  expect event_error("\u{feff}A -> b") == "1: expected a particle's name"
-  expect event_error("A -> b\u{200b}") == "7: expected a particle's name"
+  expect refusal_by(parse_event, "D0#1 -> K-#2")
+    == "1:3: a name can't have a #, and a comment needs a space first"
+  expect refusal_by(parse_event, "\u{feff}A -> b") == "1:1: expected a particle's name"
+  expect refusal_by(parse_event, "A -> b\u{200b}") == "1:7: expected a particle's name"
 }
 
 fn every_char() -> List<Char> {
@@ -88,12 +89,12 @@ test "a mark that is written in another way is refused, however it's spaced" {
 
 test "a name can't have a character that is invisible" {
   invisible = each("\u{ad}", "\u{200c}", "\u{200d}", "\u{2060}", "\u{fe0f}", "\u{feff}")
-  expect event_error("A -> b{invisible}") == "7: expected a particle's name"
+  expect refusal_by(parse_event, "A -> b{invisible}") == "1:7: expected a particle's name"
 }
 
 test "a blank that Unicode doesn't call a space can't join two names into one" {
   blank = each("\u{2800}", "\u{fff9}", "\u{fffc}", "\u{1d159}")
-  expect event_error("D0 -> K-{blank}pi+") == "9: expected a particle's name"
+  expect refusal_by(parse_event, "D0 -> K-{blank}pi+") == "1:9: expected a particle's name"
 }
 
 test "every character that a name can have is one that can be seen" {
@@ -122,12 +123,12 @@ test "a foreign line end can't hide or join what follows it" {
     "\u{2028}",
     "\u{2029}",
   )
-  refusal = "7: a line has to end with LF or CR LF"
+  refusal = "1:7: a line has to end with LF or CR LF"
   expect not is_blank("# run7{end}A -> b")
-  expect event_error("# run7{end}A -> b") == refusal
-  expect event_error("A -> b{end}C") == refusal
-  expect event_error("A # π {end}C") == refusal
-  expect pattern_error("A -> b{end}c") == refusal
+  expect refusal_by(parse_event, "# run7{end}A -> b") == refusal
+  expect refusal_by(parse_event, "A -> b{end}C") == refusal
+  expect refusal_by(parse_event, "A # π {end}C") == refusal
+  expect refusal_by(parse_pattern, "A -> b{end}c") == refusal
   expect parse_table("g g\n# pion{end}pi+ pi-") fails scan.ParseError { line: 2, column: 7, .. }
   expect parse_table("g g\npi+   {end}pi-") fails scan.ParseError { line: 2, column: 7, .. }
 }
@@ -139,16 +140,11 @@ test "a pattern may run over several lines, and end with any space" {
 
 const unspaced_comment = "a name can't have a #, and a comment needs a space after it"
 
-fn refusal_by(reader: fn() fails scan.ParseError) -> Text {
-  reader() catch e { return "{e.line}:{e.column}: {e.message}" }
-  "accepted"
-}
-
 test "a particle that is written with a # is refused" {
   (text, place) = each(("D0 -> K- pi+\n  #pi0", "2:3"), ("B0 -> [D0 -> K- pi+]#pi0", "1:21"))
-  expect refusal_by(() => { _ = parse_pattern(text) }) == "{place}: {unspaced_comment}"
-  expect refusal_by(() => { _ = parse_event(text) }) == "{place}: {unspaced_comment}"
-  expect refusal_by(() => { _ = parse_table("pi+ pi- #pions") }) == "1:9: {unspaced_comment}"
+  expect refusal_by(parse_pattern, text) == "{place}: {unspaced_comment}"
+  expect refusal_by(parse_event, text) == "{place}: {unspaced_comment}"
+  expect refusal_by(parse_table, "pi+ pi- #pions") == "1:9: {unspaced_comment}"
 }
 
 test "a # in front of any word but the first is refused at that #, whatever is between the words" {
@@ -161,8 +157,8 @@ test "a # in front of any word but the first is refused at that #, whatever is b
   text = "{before}#{words[at..].join(gap)}"
   place = scan.position(text, before.size)
   expected = "{place.line}:{place.column}: {unspaced_comment}"
-  expect refusal_by(() => { _ = parse_event(text) }) == expected
-  expect refusal_by(() => { _ = parse_pattern(text) }) == expected
+  expect refusal_by(parse_event, text) == expected
+  expect refusal_by(parse_pattern, text) == expected
   expect parse_event("{heading}{words.join(gap)}{gap}") == parse_event(words.join(" "))
   expect parse_pattern("{heading}{words.join(gap)}{gap}") == parse_pattern(words.join(" "))
 }
@@ -180,11 +176,6 @@ test "an event can be very deep" {
 
 expect is_blank("") and is_blank("  # A -> b") and not is_blank("A # b")
 
-fn pattern_error(text: Str) -> Text {
-  _ = parse_pattern(text) catch e { return "{e.column}: {e.message}" }
-  "accepted"
-}
-
 test "an ellipsis allows extra daughters in its own decay only" {
   d0 = Pattern { name: "D0", daughters: [Pattern { name: "K-" }], allows_extras: true }
   expect parse_pattern(each("D*+ -> [D0 -> K- ...] pi+", "D*+->[D0->K-...]pi+"))
@@ -195,7 +186,7 @@ test "any decay of a pattern may have `=>`, which needs no spaces" {
   d0 = Pattern { name: "D0", daughters: [Pattern { name: "K-" }], may_pass_through: true }
   expect parse_pattern(each("D*+ -> [D0 => K-] pi+", "D*+->[D0=>K-]pi+"))
     == Pattern { name: "D*+", daughters: [d0, Pattern { name: "pi+" }] }
-  expect pattern_error("D0 => ...") == "7: expected a particle's name"
+  expect refusal_by(parse_pattern, "D0 => ...") == "1:7: expected a particle's name"
 }
 
 test "`only` limits the extras straight after an ellipsis, and is a name anywhere else" {
@@ -207,18 +198,18 @@ test "`only` limits the extras straight after an ellipsis, and is a name anywher
       only: ["only"],
     }
 
-  expect pattern_error("A -> b ... only") == "16: expected a particle's name"
-  expect pattern_error("A -> b ... onlyg") == "12: expected the end"
-  expect pattern_error("A -> b ... only g ...") == "19: expected a particle's name"
-  expect pattern_error("A -> b ... only [c -> d]") == "17: expected a particle's name"
-  expect pattern_error("A -> b ... #only g") == "12: {unspaced_comment}"
-  expect pattern_error("A -> b ... only g #pi0") == "19: {unspaced_comment}"
+  expect refusal_by(parse_pattern, "A -> b ... only") == "1:16: expected a particle's name"
+  expect refusal_by(parse_pattern, "A -> b ... onlyg") == "1:12: expected the end"
+  expect refusal_by(parse_pattern, "A -> b ... only g ...") == "1:19: expected a particle's name"
+  expect refusal_by(parse_pattern, "A -> b ... only [c -> d]") == "1:17: expected a particle's name"
+  expect refusal_by(parse_pattern, "A -> b ... #only g") == "1:12: {unspaced_comment}"
+  expect refusal_by(parse_pattern, "A -> b ... only g #pi0") == "1:19: {unspaced_comment}"
 }
 
 test "neither an event nor a name can have `=>`" {
-  expect event_error("D0 => K- pi+") == "4: expected `->`"
-  expect event_error("D0=>K-") == "3: expected `->`"
-  expect event_error("A -> b=>c") == "7: expected a particle's name"
+  expect refusal_by(parse_event, "D0 => K- pi+") == "1:4: expected `->`"
+  expect refusal_by(parse_event, "D0=>K-") == "1:3: expected `->`"
+  expect refusal_by(parse_event, "A -> b=>c") == "1:7: expected a particle's name"
   expect parse_table(each("a=>b c", "a b=>c")) fails scan.ParseError { .. }
   expect names(parse_event("a= -> >b c=d")) == ["a=", ">b", "c=d"]
 }
@@ -236,12 +227,12 @@ test "a pattern is written as it's read" {
 }
 
 test "a malformed pattern is refused, with the column of the mistake" {
-  expect pattern_error("") == "1: expected a particle's name"
-  expect pattern_error("A -> ...") == "6: expected a particle's name"
-  expect pattern_error("A -> b ... c") == "12: expected the end"
-  expect pattern_error("A -> [b -> c ... d]") == "18: expected `]`"
-  expect pattern_error("A -> [b]") == "8: expected `->`"
-  expect pattern_error("A -> b]") == "7: expected the end"
+  expect refusal_by(parse_pattern, "") == "1:1: expected a particle's name"
+  expect refusal_by(parse_pattern, "A -> ...") == "1:6: expected a particle's name"
+  expect refusal_by(parse_pattern, "A -> b ... c") == "1:12: expected the end"
+  expect refusal_by(parse_pattern, "A -> [b -> c ... d]") == "1:18: expected `]`"
+  expect refusal_by(parse_pattern, "A -> [b]") == "1:8: expected `->`"
+  expect refusal_by(parse_pattern, "A -> b]") == "1:7: expected the end"
 }
 
 fn chain(decays: Size) -> Text {
@@ -249,8 +240,8 @@ fn chain(decays: Size) -> Text {
 }
 
 test "a pattern may nest 1000 decays, and no more" {
-  expect pattern_error(chain(1000)) == "accepted"
-  expect pattern_error(chain(1001)) == "6002: decays are nested more than 1000 deep"
+  expect refusal_by(parse_pattern, chain(1000)) == "accepted"
+  expect refusal_by(parse_pattern, chain(1001)) == "1:6002: decays are nested more than 1000 deep"
 }
 
 table Token | text: Str {
@@ -268,7 +259,7 @@ test "the two readers accept the same text, apart from an ellipsis" (tokens: Lis
   if text.contains("...") {
     expect parse_event(text) fails scan.ParseError { .. }
   } else {
-    expect event_error(text) == pattern_error(text)
+    expect refusal_by(parse_event, text) == refusal_by(parse_pattern, text)
   }
 
   pattern = parse_pattern(text) catch _ { return }
