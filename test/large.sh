@@ -1,12 +1,6 @@
 #!/bin/sh
 # Runs the built program on long files, and on wide and deep decays whose counts are known.
-set -eu
-
-folder=$(mktemp -d)
-trap 'rm -rf "$folder"' EXIT
-cd "$folder"
-
-repeat() { awk -v text="$1" -v count="$2" 'BEGIN { while (count-- > 0) printf "%s", text }'; }
+. "$(dirname "$0")/helpers.sh"
 
 # Checks how many matches a pattern has in the file events.
 expect_matches() {

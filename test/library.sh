@@ -1,16 +1,11 @@
 #!/bin/sh
 # Adds the library to another project, as a user would, and runs README.md's example there.
-set -eu
-
-library=$(cd "$(dirname "$0")/.." && pwd)
-folder=$(mktemp -d)
-trap 'rm -rf "$folder"' EXIT
-cd "$folder"
+. "$(dirname "$0")/helpers.sh"
 
 stet new analysis tool empty
 cd analysis
-stet add "$library" lab/decays
-awk '/^```/ { is_code = ($0 == "```stet"); next } is_code' "$library/README.md" > src/main.stet
+stet add "$project" lab/decays
+awk '/^```/ { is_code = ($0 == "```stet"); next } is_code' "$project/README.md" > src/main.stet
 stet run src/main.stet > printed
 diff - printed <<'END'
 [0, 2, 1] true

@@ -1,11 +1,6 @@
 #!/bin/sh
 # Runs README.md's example of --total with the built program, and checks what it reads and prints.
-set -eu
-
-project=$(cd "$(dirname "$0")/.." && pwd)
-folder=$(mktemp -d)
-trap 'rm -rf "$folder"' EXIT
-cd "$folder"
+. "$(dirname "$0")/helpers.sh"
 
 mkdir out
 ln -s "$PROGRAM" out/decays

@@ -1,10 +1,6 @@
 #!/bin/sh
 # Tests the output and exit codes of the built program, $PROGRAM.
-set -eu
-
-folder=$(mktemp -d)
-trap 'rm -rf "$folder"' EXIT
-cd "$folder"
+. "$(dirname "$0")/helpers.sh"
 
 printf 'D+ D-\nK+ K-\npi+ pi-\n' > table
 printf 'D+ -> pi+ K- pi+\nD- -> K+ pi- pi-\nD+ -> K+ pi+ pi-\n' > events

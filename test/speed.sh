@@ -1,12 +1,6 @@
 #!/bin/sh
 # Runs the built program on searches that should take a few seconds each.
-set -eu
-
-folder=$(mktemp -d)
-trap 'rm -rf "$folder"' EXIT
-cd "$folder"
-
-repeat() { awk -v text="$1" -v count="$2" 'BEGIN { while (count-- > 0) printf "%s ", text }'; }
+. "$(dirname "$0")/helpers.sh"
 
 # This limits processor time, so that a busy machine doesn't matter.
 seconds=20
@@ -21,20 +15,20 @@ expect_quick() {
 }
 
 for pions in 300 3000; do
-  top="[t -> [W+ -> mu+ nu] [b -> $(repeat '[pi0 -> gamma gamma]' $pions)]]"
-  expect_quick 608400 "pp -> $top $(repeat 'pi+ pi-' 40)" \
+  top="[t -> [W+ -> mu+ nu] [b -> $(repeat '[pi0 -> gamma gamma] ' $pions)]]"
+  expect_quick 608400 "pp -> $top $(repeat 'pi+ pi- ' 40)" \
     'pp => [t => mu+ nu ...] pi+ pi+ pi- pi- ...'
 done
 
-big="[jet -> $(repeat 'pi+ pi-' 16)]"
-small="[jet -> $(repeat 'pi+ pi-' 3)]"
+big="[jet -> $(repeat 'pi+ pi- ' 16)]"
+small="[jet -> $(repeat 'pi+ pi- ' 3)]"
 for arrow in '=>' '->'; do
   jet="[jet $arrow pi+ pi+ pi+ pi- pi- pi- ...]"
   expect_quick 313600 "Z -> $big $small" "Z -> $jet $jet"
   expect_quick 313600 "Z -> $small $big" "Z -> $jet $jet"
 done
 
-expect_quick 45451 "X -> $(repeat gamma 302)" "X -> $(repeat gamma 300) ..."
+expect_quick 45451 "X -> $(repeat 'gamma ' 302)" "X -> $(repeat 'gamma ' 300) ..."
 
 # A search's time should follow the size of its event plus that of its matches. Each case below
 # takes a fraction of a second if it does, and far longer if the work is multiplied by anything else.
@@ -51,7 +45,7 @@ decay() {
 }
 
 # One daughter holds all the choice, wherever it is among its siblings.
-large="[a -> $(repeat g 500)]"
+large="[a -> $(repeat 'g ' 500)]"
 small='[a -> g g]'
 for outer in $styles; do
   for inner in $styles; do
@@ -63,12 +57,12 @@ for outer in $styles; do
 done
 
 # A sub-decay has many extras, and its siblings have many choices. One may compete with it.
-large="[a -> c $(repeat h 50000)]"
+large="[a -> c $(repeat 'h ' 50000)]"
 for outer in $styles; do
   for inner in $styles; do
     place="[$(decay $inner a c)]"
-    expect_quick 44850 "X -> $large $(repeat g 300)" "$(decay $outer X "$place g g")"
-    expect_quick 44850 "X -> a $large $(repeat g 300)" "$(decay $outer X "g a g $place")"
+    expect_quick 44850 "X -> $large $(repeat 'g ' 300)" "$(decay $outer X "$place g g")"
+    expect_quick 44850 "X -> a $large $(repeat 'g ' 300)" "$(decay $outer X "g a g $place")"
   done
 done
 
@@ -77,10 +71,11 @@ done
 rivals='[a -> b] [a -> b ...]'
 for outer in $styles; do
   for one in g '[a -> g]'; do
-    expect_quick 601 "X -> $(repeat "$one" 601)" "$(decay $outer X "$(repeat "$one" 600)")"
-    expect_quick 601 "X -> $(repeat "$one c" 600) $one" "$(decay $outer X "$(repeat "c $one" 600)")"
+    expect_quick 601 "X -> $(repeat "$one " 601)" "$(decay $outer X "$(repeat "$one " 600)")"
+    expect_quick 601 "X -> $(repeat "$one c " 600) $one" \
+      "$(decay $outer X "$(repeat "c $one " 600)")"
   done
 
-  expect_quick 1803 "X -> [a -> b] [a -> b c] [a -> b] $(repeat g 601)" \
-    "$(decay $outer X "$(repeat g 300) $rivals $(repeat g 300)")"
+  expect_quick 1803 "X -> [a -> b] [a -> b c] [a -> b] $(repeat 'g ' 601)" \
+    "$(decay $outer X "$(repeat 'g ' 300) $rivals $(repeat 'g ' 300)")"
 done
