@@ -49,6 +49,11 @@ type BadInput { message: Text }
 
 type Query { search: Search, counts: Counts = Counts {} }
 
+// The counts of all the patterns together. The current event's matches wait in `pool`.
+type Total { counts: Counts = Counts {}, pool: Pool = Pool.new() }
+
+fn Total.end_event(edit self) { @counts.add(replace(edit @pool, Pool.new()).counts()) }
+
 fn not_utf8(file_name: Str, line_number: Int) -> BadInput {
   BadInput { message: "{file_name}:{line_number}: this isn't UTF-8" }
 }
@@ -120,29 +125,29 @@ fn row(counts: Counts, label: Str) -> List<Text> {
   ["{matches}", "{conjugates}", "{decays}", "{events}", label]
 }
 
-fn summary(event_count: Int, queries: [Query], total: Counts?) -> Text {
+fn summary(event_count: Int, queries: [Query], total: Total?) -> Text {
   var rows: List<List<Text>> = [["matches", "conjugates", "decays", "events", "pattern"]]
   for index, query in queries {
     pattern = notation.format_pattern(query.search.pattern)
     rows.push(row(query.counts, "{index + 1}: {pattern}"))
   }
 
-  if total is some(counts) { rows.push(row(counts, "total")) }
+  if total is some(all) { rows.push(row(all.counts, "total")) }
 
   "events read: {event_count}\n{unicode.format_table(rows, [:right, :right, :right, :right, :left])}"
 }
 
-// Prints the matches and the counts, and returns what's left to warn of.
-fn run(options: Options, print: fn([u8]) fails io.Error) -> Watchlist {
+// Searches each event in the file, and prints the matches and then the counts.
+fn search_events(
+  options: Options,
+  edit queries: List<Query>,
+  edit watchlist: Watchlist,
+  print: fn([u8]) fails io.Error,
+) {
   claim if succeeds { summary called }
 
-  table = options.conjugate.map(file => read_table(file))
-  check_stable(options.stable, table)
-  var queries = read_queries(options.patterns, table, options.stable)
   var line_number = 0, event_count = 0
-  var total: Counts? = if options.total { Counts {} } else { none }
-  var pool = Pool.new()  // This holds one event's matches, and is only used for a total.
-  var watchlist = Watchlist.new(queries.map(query => query.search.pattern), table, options.stable)
+  var total: Total? = if options.total { Total {} } else { none }
   io.reader_or_stdin(options.events.path()).each_line(line => {
     line_number += 1
     event = read_event(line, options.events.text(), line_number) else return
@@ -150,7 +155,7 @@ fn run(options: Options, print: fn([u8]) fails io.Error) -> Watchlist {
     watchlist.cross_off(event)
     for index, edit query in queries {
       matches = query.counts.find_and_add(query.search, event)
-      if options.total { pool.add(matches) }
+      if edit total is some(all) { all.pool.add(matches) }
       if options.counts { continue }
 
       for found in matches {
@@ -160,11 +165,10 @@ fn run(options: Options, print: fn([u8]) fails io.Error) -> Watchlist {
       }
     }
 
-    if edit total is some(counts) { counts.add(replace(edit pool, Pool.new()).counts()) }
+    if edit total is some(all) { all.end_event() }
   })
 
   print(summary(event_count, queries, total))
-  watchlist
 }
 
 fn warn_of_missing_names(watchlist: Watchlist) {
@@ -184,18 +188,25 @@ fn warn_of(watchlist: Watchlist, source: Str, name: Str) {
   Log.line(system.unquoted_line(warning))
 }
 
+fn run(options: Options) {
+  table = options.conjugate.map(file => read_table(file))
+  check_stable(options.stable, table)
+  var queries = read_queries(options.patterns, table, options.stable)
+  var watchlist = Watchlist.new(queries.map(query => query.search.pattern), table, options.stable)
+  io.with_stdout(print => search_events(options, edit queries, edit watchlist, print))
+  warn_of_missing_names(watchlist)
+}
+
 fn main() -> u8 {
   claim if warn_of_missing_names called { result == 0 }
 
   options = cli.read<Options>("decays", reject_repeats: true) catch e { return cli.report(e) }
-  var watchlist = Watchlist.new([], none)
-  io.with_stdout(print => { watchlist = run(options, print) }) catch e {
+  run(options) catch e {
     return match e {
       BadInput(bad) => io.report(1, "decays: {system.unquoted_line(bad.message)}")
       io.Error(reason) => io.report(2, "decays: {reason}")
     }
   }
 
-  warn_of_missing_names(watchlist)
   0
 }
