@@ -173,19 +173,21 @@ fn search_events(
 
 fn warn_of_missing_names(watchlist: Watchlist) {
   for index in 0..watchlist.patterns.size {
-    for name in watchlist.missing(index) { warn_of(watchlist, "pattern {index + 1}", name) }
+    warn_of(watchlist, :pattern(index), "pattern {index + 1}")
   }
 
-  for name in watchlist.missing_stable() { warn_of(watchlist, "--stable", name) }
+  warn_of(watchlist, :stable, "--stable")
 }
 
-fn warn_of(watchlist: Watchlist, source: Str, name: Str) {
-  var warning = "decays: warning: {source}: {name} is in no event"
-  if watchlist.seen_partner(name) is some(partner) {
-    warning.add(", though its antiparticle {partner} is")
-  }
+fn warn_of(watchlist: Watchlist, source: watchlists.Source, label: Str) {
+  for name in watchlist.missing(source) {
+    var warning = "decays: warning: {label}: {name} is in no event"
+    if watchlist.seen_partner(name) is some(partner) {
+      warning.add(", though its antiparticle {partner} is")
+    }
 
-  Log.line(system.unquoted_line(warning))
+    Log.line(system.unquoted_line(warning))
+  }
 }
 
 fn run(options: Options) {

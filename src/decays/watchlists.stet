@@ -10,15 +10,21 @@ pub type Watchlist {
   unseen: Set<Text>,
 }
 
+// Where a name was given: in the pattern at this index, or as a stable one.
+pub type Source = pattern(Size) | stable
+
 pub spec fn event_has(event: Event, name: Str) -> Bool {
   any particle in event.particles { particle.name == name }
 }
 
-// Returns the antiparticle if there's one in the table, and otherwise the name itself.
-fn stand_in(name: Str, table: Table?) -> Text {
-  pairs = table else return name
-  pairs.partners.get(name) else name
+spec fn Watchlist.gives(self, source: Source, name: Str) -> Bool {
+  match source {
+    :pattern(index) => index < @patterns.size and @patterns[index].has_name(name)
+    :stable => @stable.has(name)
+  }
 }
+
+fn partner_of(name: Str, table: Table?) -> Text? { (try table).partners.get(name) }
 
 // Whether this name is watched for, and hasn't been crossed off.
 fn Watchlist.awaits(self, name: Str) -> Bool { @unseen.has(name) }
@@ -61,7 +67,7 @@ pub fn Watchlist.new(
     names.extend(pattern.names())
   }
 
-  unseen = names.union(Set.of(names.keys().map(name => stand_in(name, table))))
+  unseen = names.union(Set.of(names.keys().filter_map(name => partner_of(name, table))))
   Watchlist { patterns, table, stable, unseen }
 }
 
@@ -81,44 +87,31 @@ pub fn Watchlist.seen_partner(self, name: Str) -> Text? {
       == (@table is some(pairs) and pairs.partners.get(name) == partner and not @awaits(partner))
   }
 
-  partner = try (try @table).partners.get(name)
+  partner = try partner_of(name, @table)
   if @awaits(partner) { none } else { partner }
 }
 
-// Returns the names to warn of for one pattern, in the order that it's written.
-pub fn Watchlist.missing(self, index: Size) -> List<Text> {
-  require index < @patterns.size
+// Returns the names to warn of for one source, in the order that its own names were given.
+pub fn Watchlist.missing(self, source: Source) -> List<Text> {
+  require if source is :pattern(index) { index < @patterns.size }
   claim result.all_distinct(name => name)
   claim every name: Text {
     result.has(name)
       == (@awaits(name)
-        and (@patterns[index].has_name(name)
-          or (@seen_partner(name) is some(partner) and @patterns[index].has_name(partner))))
+        and (@gives(source, name)
+          or (@seen_partner(name) is some(partner) and @gives(source, partner))))
   }
 
   claim every name: Text {
-    if @patterns[index].has_name(name) { @is_told_of(name, result) }
+    if @gives(source, name) { @is_told_of(name, result) }
   }
 
-  @missing_for(@patterns[index].names())
-}
-
-// Returns the names to warn of for the stable ones, in the order that those were given.
-pub fn Watchlist.missing_stable(self) -> List<Text> {
-  claim result.all_distinct(name => name)
-  claim every name: Text {
-    result.has(name)
-      == (@awaits(name)
-        and (@stable.has(name) or (@seen_partner(name) is some(partner) and @stable.has(partner))))
+  given = match source {
+    :pattern(index) => @patterns[index].names()
+    :stable => @stable
   }
 
-  claim every name in @stable { @is_told_of(name, result) }
-
-  @missing_for(@stable)
-}
-
-// A name that some event has had gives its place to its antiparticle, which may be missing.
-fn Watchlist.missing_for(self, names: [Text]) -> List<Text> {
-  suspects = names.map(name => if @awaits(name) { name } else { stand_in(name, @table) })
+  // A name that some event has had gives its place to its antiparticle, which may be missing.
+  suspects = given.filter_map(name => if @awaits(name) { name } else { partner_of(name, @table) })
   Set.of(suspects).keys().filter(name => @awaits(name))
 }
