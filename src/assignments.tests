@@ -23,8 +23,6 @@ test "each option of a run is chosen with each of another, even if a daughter ha
 
 test "an early place leaves the daughter that a later one needs" {
   expect list_all([place(0, [7, 8]), place(1, [7])]) == [[1, 0]]
-  expect can_fill([[7, 8], [7]])
-  expect not can_fill([[7, 8, 9], [7], [7]])
 }
 
 test "many identical places take no search" {
@@ -65,24 +63,4 @@ test "the ways are those that trial finds, whether or not the kinds compete" {
   }
 
   expect total > 10_000
-}
-
-fn can_fill_by_trial(candidates: [List<ParticleId>], taken: List<ParticleId> = []) -> Bool {
-  taken.size == candidates.size or candidates[taken.size].any(daughter => {
-    not taken.has(daughter) and can_fill_by_trial(candidates, taken + [daughter])
-  })
-}
-
-// That a shortage is always noticed isn't proved, and the search's speed depends on it.
-test "four places can be filled from four daughters just when trial finds a way" {
-  subsets = List.filled_by(16, bits => first_ids(4).filter(id => ((bits >> id) & 1) == 1))
-  first = subsets[each(0..16)]
-  for second in subsets {
-    for third in subsets {
-      for fourth in subsets {
-        candidates = [first, second, third, fourth]
-        expect can_fill(candidates) == can_fill_by_trial(candidates)
-      }
-    }
-  }
 }

@@ -1,11 +1,11 @@
 // Finds a decay's final states: the sets of particles below its parent that can be its daughters.
-import ./assignments
 import ./cuts
 import ./events { Event, ParticleId }
 import ./families { Family }
 import ./outlines { Entry }
 import ./patterns { Pattern }
 import ./stops { Stops }
+import ./feasibility
 
 part proofs/final_states
 
@@ -107,7 +107,7 @@ pub fn has_any(
   proved require candidates.size > 0
   claim every tops: List<ParticleId> {
     if is_final_state(event, stops, pattern, parent, tops)
-        and assignments.is_filling(candidates, tops) {
+        and feasibility.is_filling(candidates, tops) {
       result
     }
   }
@@ -131,7 +131,7 @@ pub fn list_all(
 
   claim every tops: List<ParticleId> {
     if is_final_state(event, stops, pattern, parent, tops)
-        and assignments.is_filling(candidates, tops) {
+        and feasibility.is_filling(candidates, tops) {
       any state in result { have_same_particles(state, tops) }
     }
   }

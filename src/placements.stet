@@ -4,6 +4,7 @@ import ./events { Event, ParticleId }
 import ./final_states
 import ./patterns { Pattern }
 import ./stops { Stops }
+import ./feasibility
 
 part proofs/placements, proofs/completeness, proofs/fillings, proofs/narrowing
 
@@ -373,7 +374,7 @@ fn fill_places(
 
   // One daughter can have a great many placements, so only list them for a place that it fills in
   // some match.
-  usable = assignments.usable_candidates(candidates)
+  usable = feasibility.usable_candidates(candidates)
 
   var options = List<List<Placement>>()
   for at in 0..pattern.daughters.size {
@@ -510,7 +511,7 @@ fn candidates_among(
   claim every real: Placement {
     if fits(event, stops, pattern, real)
         and every top in tops_of(real.daughters) { reached.has(top) } {
-      result is some(candidates) and assignments.is_filling(candidates, tops_of(real.daughters))
+      result is some(candidates) and feasibility.is_filling(candidates, tops_of(real.daughters))
     }
   }
 
@@ -529,7 +530,7 @@ fn candidates_among(
     candidates.push(suitable)
   }
 
-  if assignments.can_fill(candidates) { candidates } else { none }
+  if feasibility.can_fill(candidates) { candidates } else { none }
 }
 
 // Returns the ways to choose one of the options for each of the parent's places.

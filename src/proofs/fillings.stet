@@ -1,6 +1,8 @@
 // Why filling the places, from the parent's daughters or from a final state, makes a fit.
 part of placements
 
+import ../feasibility
+
 // Whether each place has a candidate of its own, and what's placed there fits.
 spec fn fills(
   event: Event,
@@ -10,7 +12,7 @@ spec fn fills(
   placement: Placement,
 ) -> Bool {
   placement.daughters.size == pattern.daughters.size
-    and assignments.is_filling(candidates, tops_of(placement.daughters))
+    and feasibility.is_filling(candidates, tops_of(placement.daughters))
     and every i, daughter in placement.daughters {
       fits(event, stops, pattern.daughters[i], daughter)
     }

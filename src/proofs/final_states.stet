@@ -2,6 +2,8 @@
 // outline.
 part of final_states
 
+import ../feasibility
+
 // Whether these are the particles at those positions of the outline, in whichever order.
 spec fn are_at(outline: [Entry], cut: [Size], tops: [ParticleId]) -> Bool {
   (every at in cut { at < outline.size and tops.has(outline[at].particle) }) and every top in tops {
@@ -31,7 +33,7 @@ spec fn are_cuts(
 ) -> Bool {
   (every tops: List<ParticleId> {
     if is_final_state(event, stops, pattern, parent, tops)
-        and assignments.is_filling(candidates, tops) {
+        and feasibility.is_filling(candidates, tops) {
       is_found(outline, found, tops)
     }
   })
@@ -311,7 +313,7 @@ proof fn cuts_are_final_states(
 
   prove every tops: List<ParticleId> {
     if is_final_state(event, stops, pattern, parent, tops)
-        and assignments.is_filling(candidates, tops) {
+        and feasibility.is_filling(candidates, tops) {
       is_found(outline, found, tops)
     }
   } by {
