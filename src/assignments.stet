@@ -1,4 +1,10 @@
 // Lists the ways to share out one particle's daughters among the places that a pattern declares.
+//
+// It works in layers, from the top of this file down:
+// - `list_all` takes each run of options as one, and opens the runs up again afterward.
+// - `list_place_by_place` keeps the ways to fill the first few places, and adds a place at a time.
+// - `add_uncontested_place` and `add_contested_place` extend all of those ways by one place.
+// - `push_extensions` and `open_extensions` do that for just one of the ways.
 import ./events { ParticleId }
 import ./feasibility
 
@@ -34,13 +40,17 @@ pub spec fn kinds_agree(places: [Place]) -> Bool {
   }
 }
 
-// Whether these choices fill every place, and rise from one place of a kind to the next.
-pub spec fn is_rising_way(places: [Place], way: [Size]) -> Bool {
-  way.size == places.size and is_valid(places, way) and every i in 0..way.size {
+// Whether these choices are valid, and rise from one place of a kind to the next.
+pub spec fn rises(places: [Place], choices: [Size]) -> Bool {
+  is_valid(places, choices) and every i in 0..choices.size {
     every j in 0..i {
-      if places[j].kind == places[i].kind { way[j] < way[i] }
+      if places[j].kind == places[i].kind { choices[j] < choices[i] }
     }
   }
+}
+
+pub spec fn is_rising_way(places: [Place], way: [Size]) -> Bool {
+  way.size == places.size and rises(places, way)
 }
 
 // What a way chooses, without saying which place of each kind it's for.
@@ -70,7 +80,7 @@ pub fn list_all(places: [Place]) -> List<Choices> {
     if kinds_agree(places) and is_rising_way(places, way) { result.has(way) }
   }
 
-  if not places.any(place => has_long_run(place.options)) { return share_out(places) }
+  if not places.any(place => has_long_run(place.options)) { return list_place_by_place(places) }
 
   // A run can be vast, and its options are all alike to the other places. So the search is only
   // among whole runs.
@@ -81,7 +91,7 @@ pub fn list_all(places: [Place]) -> List<Choices> {
   })
 
   prove are_by_run(places, runs, by_run)
-  shares = share_out(by_run)
+  shares = list_place_by_place(by_run)
   ways = shares.flat_map(chosen => ways_within(runs, chosen))
   prove every choices in ways { choices.size == places.size and is_valid(places, choices) } by {
     if shares.find_where(chosen => is_within(runs, chosen, choices, places.size)) is some(at) {
@@ -137,57 +147,34 @@ fn ways_within(runs: [List<Run>], chosen: [Size]) -> List<Choices> {
       if is_within(runs, chosen, way, chosen.size) { has_start(ways, way, at) }
     }
 
-    ways = lengthen(ways, none, runs[at][choice].start, runs[at][choice].end)
+    ways = add_run(ways, runs[at][choice])
   }
 
   ways
 }
 
-// Follows each way with each option from `start` to `end` that's above its choice for `previous`.
-fn lengthen(take ways: List<Choices>, previous: Int?, start: Size, end: Int) -> List<Choices> {
+// Extends each of the ways by each of the run's options.
+fn add_run(take ways: List<Choices>, run: Run) -> List<Choices> {
   claim every longer in result {
-    any choices in old ways {
-      follows(longer, choices, lowest(choices, previous, start), end)
-    }
+    any choices in old ways { follows(longer, choices, run.start, run.end) }
   }
 
   claim every way: Choices {
     every choices in old ways {
-      if goes_on(way, choices, lowest(choices, previous, start), end) {
-        has_start(result, way, choices.size + 1)
-      }
+      if goes_on(way, choices, run.start, run.end) { has_start(result, way, choices.size + 1) }
     }
   }
 
   var longer_ways = List<Choices>()
   for choices in take ways {
-    first = if previous is some(place) { max(start, choices[place] + 1) } else { start }
-    add_longer(edit longer_ways, choices, first, end)
+    push_extensions(edit longer_ways, choices, run.start, run.end)
   }
 
   longer_ways
 }
 
-// Adds these choices, followed by each of the options from `start` to `end`. The last one takes the
-// list itself, so nothing is copied unless the search branches.
-fn add_longer(edit ways: List<Choices>, take choices: Choices, start: Size, end: Int) {
-  claim every kept in old ways { ways.has(kept) }
-  claim every longer in ways {
-    (old ways).has(longer) or follows(longer, old choices, start, end)
-  }
-
-  claim every way: Choices {
-    if goes_on(way, old choices, start, end) { has_start(ways, way, (old choices).size + 1) }
-  }
-
-  if start >= end { return }
-  for option in start..end - 1 { ways.push(choices + [option]) }
-  choices.push(end - 1)
-  ways.push(choices)
-}
-
 // Does the work of `list_all`, by trying each option in turn.
-fn share_out(places: [Place]) -> List<Choices> {
+fn list_place_by_place(places: [Place]) -> List<Choices> {
   claim every choices in result { choices.size == places.size and is_valid(places, choices) }
   claim every way: Choices {
     if kinds_agree(places) and is_rising_way(places, way) { result.has(way) }
@@ -200,9 +187,9 @@ fn share_out(places: [Place]) -> List<Choices> {
     invariant are_ways(places, filled, ways)
 
     ways = if contested.has(place.kind) {
-      fill_contested(places, contested, filled, ways)
+      add_contested_place(places, contested, filled, ways)
     } else {
-      fill_uncontested(places, filled, ways)
+      add_uncontested_place(places, filled, ways)
     }
   }
 
@@ -248,6 +235,50 @@ pub fn contested_kinds(places: [Place]) -> Set<Size> {
   contested
 }
 
+// Only places of its own kind can take this one's daughters. So every choice that rises and leaves
+// room will do, and there's nothing to look up.
+fn add_uncontested_place(places: [Place], at: Size, take ways: List<Choices>) -> List<Choices> {
+  proved require is_uncontested(places, at) and are_ways(places, at, ways)
+  claim are_ways(places, at + 1, result)
+
+  previous = places[..at].find_last_where(earlier => earlier.kind == places[at].kind)
+  end = room_for(places, at)
+  var longer_ways = List<Choices>()
+  for choices in take ways {
+    start = if previous is some(place) { choices[place] + 1 } else { 0 }
+    push_extensions(edit longer_ways, choices, start, end)
+  }
+
+  longer_ways
+}
+
+// Other places may take this one's daughters, so each of the ways leaves it different options.
+fn add_contested_place(
+  places: [Place],
+  contested: Set<Size>,
+  at: Size,
+  ways: [Choices],
+) -> List<Choices> {
+  proved require are_ways(places, at, ways)
+  claim are_ways(places, at + 1, result)
+
+  end = room_for(places, at)
+  longer_ways = ways.flat_map(choices => open_extensions(places, contested, choices, end))
+  prove every way: Choices {
+    if kinds_agree(places) and is_rising_way(places, way) {
+      any longer in longer_ways { leads_to(places, longer, way) }
+    }
+  } by {
+    if ways.find_where(choices => leads_to(places, choices, way)) is some(index) {
+      prove every longer in open_extensions(places, contested, ways[index], end) {
+        longer_ways.has(longer)
+      }
+    }
+  }
+
+  longer_ways
+}
+
 // Returns how many of a place's options leave a higher one for each later place of its kind.
 fn room_for(places: [Place], at: Size) -> Int {
   claim leaves_room_below(places, at, result)
@@ -262,43 +293,31 @@ fn room_for(places: [Place], at: Size) -> Int {
   end
 }
 
-// Only places of its own kind can take this one's daughters. So every choice that rises and leaves
-// room will do, and there's nothing to look up.
-fn fill_uncontested(places: [Place], at: Size, take ways: List<Choices>) -> List<Choices> {
-  proved require is_uncontested(places, at) and are_ways(places, at, ways)
-  claim are_ways(places, at + 1, result)
-
-  previous = places[..at].find_last_where(earlier => earlier.kind == places[at].kind)
-  lengthen(ways, previous, 0, room_for(places, at))
-}
-
-fn fill_contested(
-  places: [Place],
-  contested: Set<Size>,
-  at: Size,
-  ways: [Choices],
-) -> List<Choices> {
-  proved require are_ways(places, at, ways)
-  claim are_ways(places, at + 1, result)
-
-  end = room_for(places, at)
-  longer_ways = ways.flat_map(choices => fill_next(places, contested, choices, end))
-  prove every way: Choices {
-    if kinds_agree(places) and is_rising_way(places, way) {
-      any longer in longer_ways { leads_to(places, longer, way) }
-    }
-  } by {
-    if ways.find_where(choices => leads_to(places, choices, way)) is some(index) {
-      prove every longer in fill_next(places, contested, ways[index], end) {
-        longer_ways.has(longer)
-      }
-    }
+// Adds these choices, followed by each of the options from `start` to `end`. The last one takes the
+// list itself, so nothing is copied unless the search branches.
+fn push_extensions(edit ways: List<Choices>, take choices: Choices, start: Size, end: Int) {
+  claim every kept in old ways { ways.has(kept) }
+  claim every longer in ways {
+    (old ways).has(longer) or follows(longer, old choices, start, end)
   }
 
-  longer_ways
+  claim every way: Choices {
+    if goes_on(way, old choices, start, end) { has_start(ways, way, (old choices).size + 1) }
+  }
+
+  if start >= end { return }
+  for option in start..end - 1 { ways.push(choices + [option]) }
+  choices.push(end - 1)
+  ways.push(choices)
 }
 
-fn fill_next(places: [Place], contested: Set<Size>, choices: Choices, end: Int) -> List<Choices> {
+// Returns these choices, followed by each option below `end` that's open to the next place.
+fn open_extensions(
+  places: [Place],
+  contested: Set<Size>,
+  choices: Choices,
+  end: Int,
+) -> List<Choices> {
   proved require leaves_room_below(places, choices.size, end) and rises(places, choices)
   claim every longer in result { longer.size == choices.size + 1 and rises(places, longer) }
   claim every way: Choices {
@@ -321,23 +340,6 @@ fn fill_next(places: [Place], contested: Set<Size>, choices: Choices, end: Int) 
 
   // Dead ends are dropped wherever the search branches, or they could multiply exponentially.
   if ways.size > 1 { without_dead_ends(places, contested, ways) } else { ways }
-}
-
-fn without_dead_ends(
-  places: [Place],
-  contested: Set<Size>,
-  take ways: List<Choices>,
-) -> List<Choices> {
-  proved require every choices in ways { is_valid(places, choices) }
-  claim every choices in result { (old ways).has(choices) }
-  claim every way: Choices {
-    every choices in old ways {
-      if leads_to(places, choices, way) { result.has(choices) }
-    }
-  }
-
-  ways.retain(choices => can_finish(places, contested, choices))
-  ways
 }
 
 // Returns the options that the choices so far leave open to a later place.
@@ -380,6 +382,23 @@ fn open_options(places: [Place], choices: [Size], place: Place) -> List<Size> {
   }
 
   open
+}
+
+fn without_dead_ends(
+  places: [Place],
+  contested: Set<Size>,
+  take ways: List<Choices>,
+) -> List<Choices> {
+  proved require every choices in ways { is_valid(places, choices) }
+  claim every choices in result { (old ways).has(choices) }
+  claim every way: Choices {
+    every choices in old ways {
+      if leads_to(places, choices, way) { result.has(choices) }
+    }
+  }
+
+  ways.retain(choices => can_finish(places, contested, choices))
+  ways
 }
 
 // The places that aren't contested have been left room, so only the others can run short.

@@ -1,18 +1,27 @@
 // Why no way to fill the places is lost: each shortcut in the search spares every rising way.
 part of assignments
 
-spec fn leads_to(places: [Place], choices: [Size], way: [Size]) -> Bool {
-  is_rising_way(places, way)
-    and choices.size <= way.size
-    and every i in 0..choices.size { choices[i] == way[i] }
+spec fn starts_with(way: [Size], choices: [Size]) -> Bool {
+  choices.size <= way.size and every i in 0..choices.size { choices[i] == way[i] }
 }
 
-spec fn rises(places: [Place], choices: [Size]) -> Bool {
-  is_valid(places, choices) and every i in 0..choices.size {
-    every j in 0..i {
-      if places[j].kind == places[i].kind { choices[j] < choices[i] }
-    }
-  }
+spec fn leads_to(places: [Place], choices: [Size], way: [Size]) -> Bool {
+  is_rising_way(places, way) and starts_with(way, choices)
+}
+
+// Whether `way` starts with these choices, and its next is from `start` to `end`.
+spec fn goes_on(way: [Size], choices: [Size], start: Int, end: Int) -> Bool {
+  starts_with(way, choices) and choices.size < way.size and start <= way[choices.size] < end
+}
+
+// Whether `longer` is these choices and just one more, which is from `start` to `end`.
+spec fn follows(longer: [Size], choices: [Size], start: Int, end: Int) -> Bool {
+  longer.size == choices.size + 1 and goes_on(longer, choices, start, end)
+}
+
+// Whether one of the ways is the first `size` choices of `way`.
+spec fn has_start(ways: [Choices], way: [Size], size: Int) -> Bool {
+  any choices in ways { choices.size == size and starts_with(way, choices) }
 }
 
 // Whether these are rising choices for this many places, and each rising way starts with one.
@@ -23,31 +32,6 @@ spec fn are_ways(places: [Place], filled: Int, ways: [Choices]) -> Bool {
         any choices in ways { leads_to(places, choices, way) }
       }
     }
-}
-
-// Whether `way` starts with these choices, and its next is from `start` to `end`.
-spec fn goes_on(way: [Size], choices: [Size], start: Int, end: Int) -> Bool {
-  choices.size < way.size
-    and start <= way[choices.size] < end
-    and every i in 0..choices.size { choices[i] == way[i] }
-}
-
-spec fn follows(longer: [Size], choices: [Size], start: Int, end: Int) -> Bool {
-  longer.size == choices.size + 1 and goes_on(longer, choices, start, end)
-}
-
-spec fn has_start(ways: [Choices], way: [Size], size: Int) -> Bool {
-  size <= way.size and any choices in ways {
-    choices.size == size and every i in 0..size { choices[i] == way[i] }
-  }
-}
-
-spec fn lowest(choices: [Size], previous: Int?, start: Int) -> Int {
-  if previous is some(at) and 0 <= at < choices.size and choices[at] >= start {
-    choices[at] + 1
-  } else {
-    start
-  }
 }
 
 // Whether each of a place's first few options is its daughter's first use, or both are contested.
