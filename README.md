@@ -263,7 +263,7 @@ Where the proofs stop:
 - They don't cover what the command prints. That it prints the library's matches, counts and total,
   and warns of the missing names, is only tested.
 - `Counts.add_event` and `Pool.add` trust you to give them matches from just one event.
-- "Fits" means `fits` in src/placements.stet, with `is_final_state` in src/final_states.stet, which
+- "Fits" means `fits` in src/fitting.stet, with `is_final_state` in src/final_states.stet, which
   are short enough to read. They share `may_pass` and `may_leave`, in src/patterns.stet, with the
   search. That they mean what the notation above says is tested, by the model below.
 - They start from an event, a pattern and a table, and not from their text. So that the readers

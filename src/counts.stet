@@ -1,5 +1,6 @@
 // Adds up matches over many events.
 import ./events { Event, ParticleId }
+import ./fitting
 import ./placements
 import ./searches { Match, Search }
 

@@ -1,6 +1,8 @@
 // Finds a pattern, and its conjugate if that's wanted, anywhere in an event.
 import ./antiparticles { NotInTable, Table }
 import ./events { Event, ParticleId }
+import ./fitting
+import ./matching
 import ./patterns { Pattern }
 import ./placements { Placement }
 import ./stops { Stops }
@@ -77,10 +79,10 @@ pub fn Search.with_conjugate(take pattern: Pattern, table: Table, stable: [Text]
 
 pub spec fn is_real(search: Search, event: Event, found: Match) -> Bool {
   if not found.is_conjugate {
-    return placements.fits(event, search.stops, search.pattern, found.placement)
+    return fitting.fits(event, search.stops, search.pattern, found.placement)
   }
 
-  search.conjugate is some(mirror) and placements.fits(event, search.stops, mirror, found.placement)
+  search.conjugate is some(mirror) and fitting.fits(event, search.stops, mirror, found.placement)
 }
 
 // Whether one of the matches holds the same particles as this placement.
@@ -91,7 +93,7 @@ pub spec fn reports(matches: [Match], placement: Placement) -> Bool {
 // Whether these particles fit the pattern as it's written, in whichever places.
 pub spec fn fits_as_written(search: Search, event: Event, placement: Placement) -> Bool {
   any direct: Placement {
-    placements.fits(event, search.stops, search.pattern, direct)
+    fitting.fits(event, search.stops, search.pattern, direct)
       and placements.is_same_match(placement, direct)
   }
 }
@@ -123,21 +125,21 @@ pub fn Search.find(self, event: Event) -> List<Match> {
       }
     }
 
-    matches.add_all(placements.find_at(event, parent, @pattern, @stops), is_conjugate: false)
+    matches.add_all(matching.find_at(event, parent, @pattern, @stops), is_conjugate: false)
     conjugate = @conjugate else continue
     spec direct = matches
-    mirrored = placements.find_at(event, parent, conjugate, @stops)
+    mirrored = matching.find_at(event, parent, conjugate, @stops)
 
     // Particles that also fit as written have this same top, so they were added just above.
     prove every placement in mirrored {
       every real: Placement {
-        if placements.fits(event, @stops, @pattern, real)
+        if fitting.fits(event, @stops, @pattern, real)
             and placements.is_same_match(placement, real) {
           direct.has(placement)
         }
       }
     } by {
-      placements.same_match_has_same_top(event, @stops, conjugate, placement, @pattern, real)
+      fitting.same_match_has_same_top(event, @stops, conjugate, placement, @pattern, real)
     }
 
     matches.add_all(mirrored, is_conjugate: true)
@@ -155,7 +157,7 @@ pub proof fn no_particle_fills_two_places(
   require is_real(search, event, found)
   claim found.placement.particles().count_of(id) <= 1
 
-  placements.fills_at_most_one_place(
+  fitting.fills_at_most_one_place(
     event,
     search.stops,
     pattern_for(search, found),
@@ -169,7 +171,7 @@ pub proof fn no_two_matches_differ_only_in_top(search: Search, event: Event, a: 
   claim not placements.differ_only_in_top(a.placement, b.placement)
 
   if placements.differ_only_in_top(a.placement, b.placement) {
-    placements.one_passes_other_top(
+    fitting.one_passes_other_top(
       event,
       search.stops,
       pattern_for(search, a),

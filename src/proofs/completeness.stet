@@ -1,6 +1,6 @@
 // Why every real match is found: each of its daughters has its like among a place's options, and
 // putting those choices in rising order only moves particles between places.
-part of placements
+part of matching
 
 // Whether `found` includes every placement that fits with one of these particles at its top.
 spec fn has_every_fit(
@@ -71,37 +71,10 @@ spec fn is_made_of(parent: ParticleId, options: [List<Placement>], real: Placeme
     and every i, daughter in real.daughters { includes(options[i], daughter) }
 }
 
-// A placement's top is its lowest id, so the same particles always have the same top.
-spec fn has_top_first(placement: Placement) -> Bool {
-  places_filled_by(placement.particle, placement) > 0 and every id: ParticleId {
-    if id < placement.particle { places_filled_by(id, placement) == 0 }
-  }
-}
-
 spec fn have_tops_first(options: [List<Placement>]) -> Bool {
-  every placements in options {
-    every option in placements { has_top_first(option) }
+  every listed in options {
+    every option in listed { placements.has_top_first(option) }
   }
-}
-
-proof fn fit_has_top_first(event: Event, stops: Stops, pattern: Pattern, placement: Placement) {
-  require fits(event, stops, pattern, placement)
-  claim has_top_first(placement)
-}
-
-pub proof fn same_match_has_same_top(
-  event: Event,
-  stops: Stops,
-  a_pattern: Pattern,
-  a: Placement,
-  b_pattern: Pattern,
-  b: Placement,
-) {
-  require fits(event, stops, a_pattern, a), fits(event, stops, b_pattern, b), is_same_match(a, b)
-  claim a.particle == b.particle
-
-  fit_has_top_first(event, stops, a_pattern, a)
-  fit_has_top_first(event, stops, b_pattern, b)
 }
 
 proof fn options_have_tops_first(
@@ -119,9 +92,9 @@ proof fn options_have_tops_first(
   claim have_tops_first(options)
 
   prove every i in 0..options.size {
-    every option in options[i] { has_top_first(option) }
+    every option in options[i] { placements.has_top_first(option) }
   } by {
-    fit_has_top_first(event, stops, pattern.daughters[i], option)
+    fitting.fit_has_top_first(event, stops, pattern.daughters[i], option)
   }
 }
 

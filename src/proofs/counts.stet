@@ -26,7 +26,7 @@ pub proof fn real_top_is_reported(search: Search, event: Event, matches: [Match]
       }
     }
   } by {
-    placements.same_match_has_same_top(
+    fitting.same_match_has_same_top(
       event,
       search.stops,
       searches.pattern_for(search, found),

@@ -1,5 +1,5 @@
 // Why filling the places, from the parent's daughters or from a final state, makes a fit.
-part of placements
+part of matching
 
 import ../feasibility
 

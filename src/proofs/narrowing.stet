@@ -1,6 +1,6 @@
 // Why identical places can be given a final state's particles in order: any real match is one of
 // those, with the daughters in such places swapped.
-part of placements
+part of matching
 
 // Whether a place that isn't marked as contested only shares its particles with identical ones.
 spec fn are_contests_marked(pattern: Pattern, suitors: [Suitors]) -> Bool {

@@ -1,6 +1,6 @@
-// Why no particle fills two places: of the siblings in a placement, none is at or below another, so
-// in a tree they have no descendant in common.
-part of placements
+// What follows from `fits`. Above all, no particle fills two places: of the siblings in a
+// placement, none is at or below another, so in a tree they have no descendant in common.
+part of fitting
 
 // Whether `id` is absent from a placement, or is there once and belongs to its top's decay.
 spec fn is_used_properly(event: Event, placement: Placement, id: ParticleId) -> Bool {
@@ -72,19 +72,6 @@ pub proof fn fills_at_most_one_place(
   }
 }
 
-// Why a table that's keyed by identity holds each physical match once.
-pub proof fn same_match_has_same_identity(
-  a: Placement,
-  a_ids: [ParticleId],
-  b: Placement,
-  b_ids: [ParticleId],
-) {
-  require is_identity_of(a_ids, a), is_identity_of(b_ids, b)
-  claim is_same_match(a, b) == (a_ids == b_ids)
-
-  if is_same_match(a, b) { permutation_sorted(a_ids, b_ids, (x, y) => x < y) }
-}
-
 // If two placements differ only in their tops, one of them passes through the other's top.
 pub proof fn one_passes_other_top(
   event: Event,
@@ -95,7 +82,9 @@ pub proof fn one_passes_other_top(
   b: Placement,
 ) {
   require fits(event, stops, a_pattern, a), fits(event, stops, b_pattern, b)
-  require a_pattern.daughters.size > 0, b_pattern.daughters.size > 0, differ_only_in_top(a, b)
+  require a_pattern.daughters.size > 0,
+    b_pattern.daughters.size > 0,
+    placements.differ_only_in_top(a, b)
   claim a_pattern.may_pass(b_pattern.name, stops) or b_pattern.may_pass(a_pattern.name, stops)
 
   passes_lower_top(event, stops, a_pattern, a, b_pattern, b)
@@ -112,7 +101,7 @@ proof fn passes_lower_top(
   b: Placement,
 ) {
   require fits(event, stops, a_pattern, a), fits(event, stops, b_pattern, b)
-  require a.daughters.size > 0, differ_only_in_top(a, b)
+  require a.daughters.size > 0, placements.differ_only_in_top(a, b)
 
   spec first = a.daughters[0].particle
   claim events.is_below(event, first, a.particle) and events.is_below(event, first, b.particle)
@@ -120,6 +109,29 @@ proof fn passes_lower_top(
     a_pattern.may_pass(b_pattern.name, stops)
   }
 
-  prove places_filled_below(first, a) > 0 and places_filled_below(first, b) > 0
+  prove placements.places_filled_below(first, a) > 0
+    and placements.places_filled_below(first, b) > 0
   fills_at_most_one_place(event, stops, b_pattern, b, first)
+}
+
+pub proof fn fit_has_top_first(event: Event, stops: Stops, pattern: Pattern, placement: Placement) {
+  require fits(event, stops, pattern, placement)
+  claim placements.has_top_first(placement)
+}
+
+pub proof fn same_match_has_same_top(
+  event: Event,
+  stops: Stops,
+  a_pattern: Pattern,
+  a: Placement,
+  b_pattern: Pattern,
+  b: Placement,
+) {
+  require fits(event, stops, a_pattern, a),
+    fits(event, stops, b_pattern, b),
+    placements.is_same_match(a, b)
+  claim a.particle == b.particle
+
+  fit_has_top_first(event, stops, a_pattern, a)
+  fit_has_top_first(event, stops, b_pattern, b)
 }

@@ -1,0 +1,484 @@
+// Lays a pattern over one particle of an event, in every way that fits.
+import ./assignments { Place }
+import ./events { Event, ParticleId }
+import ./feasibility
+import ./final_states
+import ./fitting { fits }
+import ./patterns { Pattern }
+import ./placements {
+  Placement, includes, is_identity_of, is_same_match, places_filled_by, tops_of,
+}
+import ./stops { Stops }
+
+part proofs/completeness, proofs/fillings, proofs/narrowing
+
+// Returns one placement for each set of particles that fits with `parent` at the top. They're in
+// order of identity.
+pub fn find_at(
+  event: Event,
+  parent: ParticleId,
+  pattern: Pattern,
+  stops: Stops,
+) -> List<Placement> {
+  require parent < event.particles.size
+  claim every found in result {
+    found.particle == parent and fits(event, stops, pattern, found)
+  }
+
+  claim every real: Placement {
+    if real.particle == parent and fits(event, stops, pattern, real) { includes(result, real) }
+  }
+
+  // Nearly every call ends here, so this is quicker than leaving it to `find_candidates`.
+  if event.particles[parent].name != pattern.name { return [] }
+  if pattern.daughters.is_empty() {
+    return [Placement { particle: parent, may_pass_through: pattern.may_pass_through }]
+  }
+
+  candidates = find_candidates(event, parent, pattern, stops) else return []
+  found = if pattern.needs_final_state() {
+    fill_from_final_states(event, parent, pattern, stops, candidates)
+  } else {
+    var memo: Memo? = none
+    filled = fill_places(event, parent, pattern, stops, candidates, edit memo)
+    prove every placement in filled { fits(event, stops, pattern, placement) } by {
+      plain_filling_fits(event, stops, pattern, candidates, placement)
+    }
+
+    filled
+  }
+
+  // Places that aren't interchangeable can still trade some particles, as `[a -> b]` and
+  // `[a -> b ...]` can, so the same set may have been reached twice.
+  if found.size > 1 { without_repeats(found) } else { found }
+}
+
+// What's been listed for one decay's places, by the place and the daughter that fills it.
+type Memo = Map<(Size, ParticleId), List<Placement>>
+
+// The particles that suit a place, and whether one of them suits a place that's written
+// differently.
+data Suitors { ids: Set<ParticleId>, is_contested: Bool }
+
+// Shares out each final state among the places, just as if it were the parent's own daughters.
+fn fill_from_final_states(
+  event: Event,
+  parent: ParticleId,
+  pattern: Pattern,
+  stops: Stops,
+  candidates: [List<ParticleId>],
+) -> List<Placement> {
+  proved require are_candidates(event, stops, parent, pattern, candidates)
+    and pattern.daughters.size > 0
+  claim every found in result {
+    found.particle == parent and fits(event, stops, pattern, found)
+  }
+
+  claim every real: Placement {
+    if real.particle == parent and fits(event, stops, pattern, real) { includes(result, real) }
+  }
+
+  suitors = if pattern.has_sub_decay() { to_suitors(pattern, candidates) } else { [] }
+  states = final_states.list_all(event, parent, pattern, stops, candidates)
+  var memo: Memo? = if states.size > 1 { Memo() } else { none }
+  var found = List<Placement>()
+  for at, state in states {
+    invariant every real: Placement {
+      every i in 0..at {
+        if real.particle == parent
+            and fits(event, stops, pattern, real)
+            and final_states.have_same_particles(states[i], tops_of(real.daughters)) {
+          includes(found, real)
+        }
+      }
+    }
+
+    found.append(fill_from(event, parent, pattern, stops, suitors, state, edit memo))
+  }
+
+  found
+}
+
+fn fill_from(
+  event: Event,
+  parent: ParticleId,
+  pattern: Pattern,
+  stops: Stops,
+  suitors: [Suitors],
+  state: [ParticleId],
+  edit memo: Memo?,
+) -> List<Placement> {
+  proved require final_states.is_state_of_size(
+    event, stops, pattern, parent, pattern.daughters.size, state,
+  )
+  proved require event.particles.get(parent)?.name == pattern.name
+  proved require is_memo(event, stops, pattern, memo)
+  proved require if pattern.has_sub_decay() { are_suitors(event, stops, parent, pattern, suitors) }
+  claim is_memo(event, stops, pattern, memo)
+  claim every found in result {
+    found.particle == parent and fits(event, stops, pattern, found)
+  }
+
+  claim every real: Placement {
+    if real.particle == parent
+        and fits(event, stops, pattern, real)
+        and final_states.have_same_particles(state, tops_of(real.daughters)) {
+      includes(result, real)
+    }
+  }
+
+  if not pattern.has_sub_decay() {
+    placement = fill_by_name(event, parent, pattern, state)
+    proof names_fit(event, stops, pattern, state, placement)
+    prove every real: Placement {
+      if real.particle == parent
+          and fits(event, stops, pattern, real)
+          and final_states.have_same_particles(state, tops_of(real.daughters)) {
+        is_same_match(placement, real)
+      }
+    } by {
+      names_make_one_match(event, stops, pattern, placement, real)
+    }
+
+    return [placement]
+  }
+
+  narrowed = narrow(suitors, state)
+  filled = fill_places(event, parent, pattern, stops, narrowed, edit memo)
+  prove every placement in filled { fits(event, stops, pattern, placement) } by {
+    uses_whole_state(event, stops, pattern, parent, state, tops_of(placement.daughters))
+  }
+
+  prove every real: Placement {
+    if real.particle == parent
+        and fits(event, stops, pattern, real)
+        and final_states.have_same_particles(state, tops_of(real.daughters)) {
+      includes(filled, real)
+    }
+  } by {
+    narrowing_loses_nothing(event, stops, pattern, suitors, state, narrowed, real)
+  }
+
+  filled
+}
+
+fn to_suitors(pattern: Pattern, candidates: [List<ParticleId>]) -> List<Suitors> {
+  proved require candidates.size == pattern.daughters.size
+  claim are_contests_marked(pattern, result)
+  claim every i, ids in candidates {
+    every id in ids { result[i].ids.has(id) }
+  }
+
+  places = List.filled_by(candidates.size, at => Place {
+    options: candidates[at],
+    kind: pattern.daughters[..at].find(pattern.daughters[at]) else at,
+  })
+
+  contested = assignments.contested_kinds(places)
+  places.map(place => Suitors {
+    ids: Set.of(place.options),
+    is_contested: contested.has(place.kind),
+  })
+}
+
+// Returns each place's candidates within one final state. Identical places that aren't contested
+// would only swap theirs, so each is just given the first that's left.
+fn narrow(suitors: [Suitors], state: [ParticleId]) -> List<List<ParticleId>> {
+  proved require state.all_distinct(id => id)
+  claim result.size == suitors.size and is_narrowed(suitors, state, result)
+
+  var unplaced = copy state, narrowed = List<List<ParticleId>>()
+  for at, place in suitors {
+    invariant narrowed.size == at and is_narrowed(suitors, state, narrowed)
+    invariant unplaced.all_distinct(id => id)
+    invariant every id in unplaced {
+      state.has(id) and every i in 0..at { suitors[i].is_contested or narrowed[i][0] != id }
+    }
+
+    if place.is_contested {
+      narrowed.push(state.filter(id => place.ids.has(id)))
+    } else {
+      index = unplaced.find_where(id => place.ids.has(id))
+        else panic("a final state has a daughter for each place")
+      narrowed.push([unplaced.remove(index)])
+    }
+  }
+
+  narrowed
+}
+
+// When the places are all bare names, a final state is just one match, so there's nothing to
+// search.
+fn fill_by_name(
+  event: Event,
+  parent: ParticleId,
+  pattern: Pattern,
+  state: [ParticleId],
+) -> Placement {
+  proved require state.all_distinct(id => id) and not pattern.has_sub_decay()
+  claim result.particle == parent
+    and result.daughters.size == pattern.daughters.size
+    and are_named(event, pattern, state, result.daughters)
+
+  var unplaced = copy state, daughters = List<Placement>()
+  for wanted in pattern.daughters {
+    invariant unplaced.all_distinct(id => id)
+    invariant every id in unplaced {
+      state.has(id) and every daughter in daughters { daughter.particle != id }
+    }
+
+    index = unplaced.find_where(id => event.particles[id].name == wanted.name)
+      else panic("a final state has a daughter for each place")
+    daughters.push(Placement {
+      particle: unplaced.remove(index),
+      may_pass_through: wanted.may_pass_through,
+    })
+  }
+
+  Placement { particle: parent, daughters, may_pass_through: pattern.may_pass_through }
+}
+
+// Returns the ways to give each place one of its candidates.
+fn fill_places(
+  event: Event,
+  parent: ParticleId,
+  pattern: Pattern,
+  stops: Stops,
+  candidates: [List<ParticleId>],
+  edit memo: Memo?,
+) -> List<Placement> {
+  proved require candidates.size == pattern.daughters.size and is_memo(event, stops, pattern, memo)
+  claim is_memo(event, stops, pattern, memo)
+  claim every found in result {
+    found.particle == parent and fills(event, stops, pattern, candidates, found)
+  }
+
+  claim every real: Placement {
+    if real.particle == parent and fills(event, stops, pattern, candidates, real) {
+      includes(result, real)
+    }
+  }
+
+  // One daughter can have a great many placements, so only list them for a place that it fills in
+  // some match.
+  usable = feasibility.usable_candidates(candidates)
+
+  var options = List<List<Placement>>()
+  for at in 0..pattern.daughters.size {
+    invariant options.size == at and every i in 0..at {
+      are_options(event, stops, usable[i], pattern.daughters[i], options[i])
+    }
+
+    invariant every i in 0..at {
+      has_every_fit(event, stops, usable[i], pattern.daughters[i], options[i])
+    }
+
+    var found = List<Placement>()
+    for daughter in usable[at] {
+      found.append(find_once(event, daughter, pattern, at, stops, edit memo))
+    }
+
+    options.push(found)
+  }
+
+  proof options_have_tops_first(event, stops, usable, pattern, options)
+
+  // Each daughter of a real match has its like among the options for its place.
+  prove every real: Placement {
+    if real.particle == parent and fills(event, stops, pattern, candidates, real) {
+      is_made_of(parent, options, real)
+    }
+  }
+
+  combine(parent, options, pattern.may_pass_through)
+}
+
+// Returns the placements that fill one of a decay's places with this daughter at the top. A
+// daughter can be in a great many final states, and its own decay can be costly to search.
+fn find_once(
+  event: Event,
+  daughter: ParticleId,
+  pattern: Pattern,
+  place: Size,
+  stops: Stops,
+  edit memo: Memo?,
+) -> List<Placement> {
+  proved require place < pattern.daughters.size and is_memo(event, stops, pattern, memo)
+  claim is_memo(event, stops, pattern, memo)
+  claim are_all_fits(event, stops, daughter, pattern.daughters[place], result)
+
+  wanted = pattern.daughters[place]
+  if edit memo is some(listed) and not wanted.daughters.is_empty() {
+    listed.get_or_insert_by((place, daughter), () => find_at(event, daughter, wanted, stops))
+  } else {
+    find_at(event, daughter, wanted, stops)
+  }
+}
+
+fn without_repeats(take placements: List<Placement>) -> List<Placement> {
+  claim every kept in result { (old placements).has(kept) }
+  claim every placement in old placements {
+    any kept in result { is_same_match(kept, placement) }
+  }
+
+  placements.sort_by(placement => placement.identity())
+  spec sorted = placements
+  placements.dedup_by(placement => placement.identity())
+  prove every placement in sorted {
+    any kept in placements { is_same_match(kept, placement) }
+  }
+
+  placements
+}
+
+// Returns whether there's a placement with `parent` at the top. It doesn't list any.
+fn can_place(event: Event, parent: ParticleId, pattern: Pattern, stops: Stops) -> Bool {
+  claim every real: Placement {
+    if real.particle == parent and fits(event, stops, pattern, real) { result }
+  }
+
+  candidates = find_candidates(event, parent, pattern, stops) else return false
+  not pattern.needs_final_state() or final_states.has_any(event, parent, pattern, stops, candidates)
+}
+
+// Returns the particles that suit each of the pattern's places, or none if there aren't enough to
+// go round. It doesn't list any placements.
+fn find_candidates(
+  event: Event,
+  parent: ParticleId,
+  pattern: Pattern,
+  stops: Stops,
+) -> List<List<ParticleId>>? {
+  claim if result is some(candidates) { are_candidates(event, stops, parent, pattern, candidates) }
+  claim every real: Placement {
+    if real.particle == parent and fits(event, stops, pattern, real) { result is not none }
+  }
+
+  particle = event.particles[parent]
+  prove every real: Placement {
+    if real.particle == parent and fits(event, stops, pattern, real) {
+      pattern.accepts(particle.name, particle.daughters.size)
+        and (pattern.may_pass_through
+          or every top in tops_of(real.daughters) { particle.daughters.has(top) })
+    }
+  } by {
+    if not pattern.may_pass_through and pattern.daughters.size > 0 {
+      final_states.direct_state_has_daughters(
+        event,
+        stops,
+        pattern,
+        parent,
+        tops_of(real.daughters),
+      )
+    }
+  }
+
+  if not pattern.accepts(particle.name, particle.daughters.size) { return none }
+  if pattern.daughters.is_empty() { return [] }
+
+  if pattern.may_pass_through {
+    candidates_among(event, final_states.reachable(event, parent, pattern, stops), pattern, stops)
+  } else {
+    candidates_among(event, particle.daughters, pattern, stops)
+  }
+}
+
+fn candidates_among(
+  event: Event,
+  reached: [ParticleId],
+  pattern: Pattern,
+  stops: Stops,
+) -> List<List<ParticleId>>? {
+  claim if result is some(candidates) {
+    candidates.size == pattern.daughters.size and every suitable in candidates {
+      every id in suitable { reached.has(id) }
+    }
+  }
+
+  claim every real: Placement {
+    if fits(event, stops, pattern, real)
+        and every top in tops_of(real.daughters) { reached.has(top) } {
+      result is some(candidates) and feasibility.is_filling(candidates, tops_of(real.daughters))
+    }
+  }
+
+  var candidates = List<List<ParticleId>>()
+  for at, wanted in pattern.daughters {
+    invariant candidates.size == at
+    invariant every i in 0..at {
+      has_every_top(event, stops, reached, pattern.daughters[i], candidates[i])
+    }
+
+    var suitable = List<ParticleId>()
+    for daughter in reached {
+      if can_place(event, daughter, wanted, stops) { suitable.push(daughter) }
+    }
+
+    candidates.push(suitable)
+  }
+
+  if feasibility.can_fill(candidates) { candidates } else { none }
+}
+
+// Returns the ways to choose one of the options for each of the parent's places.
+fn combine(
+  parent: ParticleId,
+  options: [List<Placement>],
+  may_pass_through: Bool,
+) -> List<Placement> {
+  proved require have_tops_first(options)
+  claim every found in result {
+    found.particle == parent
+      and found.daughters.size == options.size
+      and found.daughters.all_distinct(daughter => daughter.particle)
+      and every i, daughter in found.daughters { options[i].has(daughter) }
+  }
+
+  claim every real: Placement {
+    if is_made_of(parent, options, real) { includes(result, real) }
+  }
+
+  // Most decays leave no choice.
+  if options.all(placements => placements.size == 1) {
+    daughters = options.map(placements => placements[0])
+    if Set.of(daughters.map(daughter => daughter.particle)).size == daughters.size {
+      return [Placement { particle: parent, daughters, may_pass_through }]
+    }
+  }
+
+  places = to_places(options)
+  ways = assignments.list_all(places)
+  combined = ways.map(choices => Placement {
+    particle: parent,
+    daughters: List.filled_by(options.size, place => options[place][choices[place]]),
+    may_pass_through,
+  })
+
+  prove every real: Placement {
+    if is_made_of(parent, options, real) { includes(combined, real) }
+  } by {
+    some_way_matches(parent, options, places, ways, combined, real)
+  }
+
+  combined
+}
+
+// Places are of one kind if the same particles can fill them. Comparing those, and not the
+// patterns, also catches identical daughters that are written in different ways.
+fn to_places(options: [List<Placement>]) -> List<Place> {
+  claim result.size == options.size
+  claim every i, place in result { is_place_for(options, i, place) }
+
+  var kinds = Map<List<List<ParticleId>>, Size>(), places = List<Place>()
+  for index, placements in options {
+    invariant places.size == index and every i, place in places { is_place_for(options, i, place) }
+    invariant every key, first in kinds { first < index and are_identities_of(key, options[first]) }
+
+    identities = placements.map(placement => placement.identity())
+    prove are_identities_of(identities, placements)
+    kind = kinds.get_or_insert(identities, index)
+    places.push(Place { options: placements.map(placement => placement.particle), kind })
+  }
+
+  places
+}
