@@ -1,16 +1,16 @@
 // Lays a pattern over one particle of an event, in every way that fits.
 import ./assignments { Place }
+import ./candidates { are_candidates, fills, find_candidates }
+import ./combinations { combine, have_tops_first, is_made_of }
 import ./events { Event, ParticleId }
 import ./feasibility
 import ./final_states
 import ./fitting { fits }
 import ./patterns { Pattern }
-import ./placements {
-  Placement, includes, is_identity_of, is_same_match, places_filled_by, tops_of,
-}
+import ./placements { Placement, includes, is_same_match, places_filled_by, tops_of }
 import ./stops { Stops }
 
-part proofs/completeness, proofs/fillings, proofs/narrowing
+part proofs/fillings, proofs/narrowing
 
 // Returns one placement for each set of particles that fits with `parent` at the top. They're in
 // order of identity.
@@ -329,156 +329,4 @@ fn without_repeats(take placements: List<Placement>) -> List<Placement> {
   }
 
   placements
-}
-
-// Returns whether there's a placement with `parent` at the top. It doesn't list any.
-fn can_place(event: Event, parent: ParticleId, pattern: Pattern, stops: Stops) -> Bool {
-  claim every real: Placement {
-    if real.particle == parent and fits(event, stops, pattern, real) { result }
-  }
-
-  candidates = find_candidates(event, parent, pattern, stops) else return false
-  not pattern.needs_final_state() or final_states.has_any(event, parent, pattern, stops, candidates)
-}
-
-// Returns the particles that suit each of the pattern's places, or none if there aren't enough to
-// go round. It doesn't list any placements.
-fn find_candidates(
-  event: Event,
-  parent: ParticleId,
-  pattern: Pattern,
-  stops: Stops,
-) -> List<List<ParticleId>>? {
-  claim if result is some(candidates) { are_candidates(event, stops, parent, pattern, candidates) }
-  claim every real: Placement {
-    if real.particle == parent and fits(event, stops, pattern, real) { result is not none }
-  }
-
-  particle = event.particles[parent]
-  prove every real: Placement {
-    if real.particle == parent and fits(event, stops, pattern, real) {
-      pattern.accepts(particle.name, particle.daughters.size)
-        and (pattern.may_pass_through
-          or every top in tops_of(real.daughters) { particle.daughters.has(top) })
-    }
-  } by {
-    if not pattern.may_pass_through and pattern.daughters.size > 0 {
-      final_states.direct_state_has_daughters(
-        event,
-        stops,
-        pattern,
-        parent,
-        tops_of(real.daughters),
-      )
-    }
-  }
-
-  if not pattern.accepts(particle.name, particle.daughters.size) { return none }
-  if pattern.daughters.is_empty() { return [] }
-
-  if pattern.may_pass_through {
-    candidates_among(event, final_states.reachable(event, parent, pattern, stops), pattern, stops)
-  } else {
-    candidates_among(event, particle.daughters, pattern, stops)
-  }
-}
-
-fn candidates_among(
-  event: Event,
-  reached: [ParticleId],
-  pattern: Pattern,
-  stops: Stops,
-) -> List<List<ParticleId>>? {
-  claim if result is some(candidates) {
-    candidates.size == pattern.daughters.size and every suitable in candidates {
-      every id in suitable { reached.has(id) }
-    }
-  }
-
-  claim every real: Placement {
-    if fits(event, stops, pattern, real)
-        and every top in tops_of(real.daughters) { reached.has(top) } {
-      result is some(candidates) and feasibility.is_filling(candidates, tops_of(real.daughters))
-    }
-  }
-
-  var candidates = List<List<ParticleId>>()
-  for at, wanted in pattern.daughters {
-    invariant candidates.size == at
-    invariant every i in 0..at {
-      has_every_top(event, stops, reached, pattern.daughters[i], candidates[i])
-    }
-
-    var suitable = List<ParticleId>()
-    for daughter in reached {
-      if can_place(event, daughter, wanted, stops) { suitable.push(daughter) }
-    }
-
-    candidates.push(suitable)
-  }
-
-  if feasibility.can_fill(candidates) { candidates } else { none }
-}
-
-// Returns the ways to choose one of the options for each of the parent's places.
-fn combine(
-  parent: ParticleId,
-  options: [List<Placement>],
-  may_pass_through: Bool,
-) -> List<Placement> {
-  proved require have_tops_first(options)
-  claim every found in result {
-    found.particle == parent
-      and found.daughters.size == options.size
-      and found.daughters.all_distinct(daughter => daughter.particle)
-      and every i, daughter in found.daughters { options[i].has(daughter) }
-  }
-
-  claim every real: Placement {
-    if is_made_of(parent, options, real) { includes(result, real) }
-  }
-
-  // Most decays leave no choice.
-  if options.all(placements => placements.size == 1) {
-    daughters = options.map(placements => placements[0])
-    if Set.of(daughters.map(daughter => daughter.particle)).size == daughters.size {
-      return [Placement { particle: parent, daughters, may_pass_through }]
-    }
-  }
-
-  places = to_places(options)
-  ways = assignments.list_all(places)
-  combined = ways.map(choices => Placement {
-    particle: parent,
-    daughters: List.filled_by(options.size, place => options[place][choices[place]]),
-    may_pass_through,
-  })
-
-  prove every real: Placement {
-    if is_made_of(parent, options, real) { includes(combined, real) }
-  } by {
-    some_way_matches(parent, options, places, ways, combined, real)
-  }
-
-  combined
-}
-
-// Places are of one kind if the same particles can fill them. Comparing those, and not the
-// patterns, also catches identical daughters that are written in different ways.
-fn to_places(options: [List<Placement>]) -> List<Place> {
-  claim result.size == options.size
-  claim every i, place in result { is_place_for(options, i, place) }
-
-  var kinds = Map<List<List<ParticleId>>, Size>(), places = List<Place>()
-  for index, placements in options {
-    invariant places.size == index and every i, place in places { is_place_for(options, i, place) }
-    invariant every key, first in kinds { first < index and are_identities_of(key, options[first]) }
-
-    identities = placements.map(placement => placement.identity())
-    prove are_identities_of(identities, placements)
-    kind = kinds.get_or_insert(identities, index)
-    places.push(Place { options: placements.map(placement => placement.particle), kind })
-  }
-
-  places
 }

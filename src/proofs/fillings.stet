@@ -3,41 +3,6 @@ part of matching
 
 import ../feasibility
 
-// Whether each place has a candidate of its own, and what's placed there fits.
-spec fn fills(
-  event: Event,
-  stops: Stops,
-  pattern: Pattern,
-  candidates: [List<ParticleId>],
-  placement: Placement,
-) -> Bool {
-  placement.daughters.size == pattern.daughters.size
-    and feasibility.is_filling(candidates, tops_of(placement.daughters))
-    and every i, daughter in placement.daughters {
-      fits(event, stops, pattern.daughters[i], daughter)
-    }
-}
-
-spec fn are_candidates(
-  event: Event,
-  stops: Stops,
-  parent: ParticleId,
-  pattern: Pattern,
-  candidates: [List<ParticleId>],
-) -> Bool {
-  particle = event.particles.get(parent) else return false
-  pattern.accepts(particle.name, particle.daughters.size)
-    and candidates.size == pattern.daughters.size
-    and (pattern.may_pass_through or every suitable in candidates {
-      every id in suitable { particle.daughters.has(id) }
-    })
-    and every real: Placement {
-      if real.particle == parent and fits(event, stops, pattern, real) {
-        fills(event, stops, pattern, candidates, real)
-      }
-    }
-}
-
 proof fn plain_filling_fits(
   event: Event,
   stops: Stops,
@@ -141,5 +106,75 @@ proof fn names_make_one_match(
 
   prove every id: ParticleId { places_filled_by(id, a) == places_filled_by(id, b) } by {
     names_count_once(a.daughters, id)
+  }
+}
+
+// Whether `found` includes every placement that fits with one of these particles at its top.
+spec fn has_every_fit(
+  event: Event,
+  stops: Stops,
+  tops: [ParticleId],
+  pattern: Pattern,
+  found: [Placement],
+) -> Bool {
+  every real: Placement {
+    if tops.has(real.particle) and fits(event, stops, pattern, real) { includes(found, real) }
+  }
+}
+
+spec fn are_options(
+  event: Event,
+  stops: Stops,
+  tops: [ParticleId],
+  wanted: Pattern,
+  options: [Placement],
+) -> Bool {
+  every option in options {
+    tops.has(option.particle) and fits(event, stops, wanted, option)
+  }
+}
+
+// Whether these fit with `top` at their tops, and include every placement that does.
+spec fn are_all_fits(
+  event: Event,
+  stops: Stops,
+  top: ParticleId,
+  pattern: Pattern,
+  found: [Placement],
+) -> Bool {
+  (every placement in found {
+    placement.particle == top and fits(event, stops, pattern, placement)
+  })
+    and every real: Placement {
+      if real.particle == top and fits(event, stops, pattern, real) { includes(found, real) }
+    }
+}
+
+spec fn is_memo(event: Event, stops: Stops, pattern: Pattern, memo: Memo?) -> Bool {
+  listed = memo else return true
+  every key, found in listed {
+    key.0 < pattern.daughters.size
+      and are_all_fits(event, stops, key.1, pattern.daughters[key.0], found)
+  }
+}
+
+proof fn options_have_tops_first(
+  event: Event,
+  stops: Stops,
+  usable: [List<ParticleId>],
+  pattern: Pattern,
+  options: [List<Placement>],
+) {
+  require options.size == pattern.daughters.size, usable.size == options.size
+  require every i in 0..options.size {
+    are_options(event, stops, usable[i], pattern.daughters[i], options[i])
+  }
+
+  claim have_tops_first(options)
+
+  prove every i in 0..options.size {
+    every option in options[i] { placements.has_top_first(option) }
+  } by {
+    fitting.fit_has_top_first(event, stops, pattern.daughters[i], option)
   }
 }

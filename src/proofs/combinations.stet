@@ -1,106 +1,10 @@
-// Why every real match is found: each of its daughters has its like among a place's options, and
-// putting those choices in rising order only moves particles between places.
-part of matching
-
-// Whether `found` includes every placement that fits with one of these particles at its top.
-spec fn has_every_fit(
-  event: Event,
-  stops: Stops,
-  tops: [ParticleId],
-  pattern: Pattern,
-  found: [Placement],
-) -> Bool {
-  every real: Placement {
-    if tops.has(real.particle) and fits(event, stops, pattern, real) { includes(found, real) }
-  }
-}
-
-// Whether `kept` has each of these particles that is at the top of a placement that fits.
-spec fn has_every_top(
-  event: Event,
-  stops: Stops,
-  tops: [ParticleId],
-  pattern: Pattern,
-  kept: [ParticleId],
-) -> Bool {
-  every real: Placement {
-    if tops.has(real.particle) and fits(event, stops, pattern, real) { kept.has(real.particle) }
-  }
-}
-
-spec fn are_options(
-  event: Event,
-  stops: Stops,
-  tops: [ParticleId],
-  wanted: Pattern,
-  options: [Placement],
-) -> Bool {
-  every option in options {
-    tops.has(option.particle) and fits(event, stops, wanted, option)
-  }
-}
-
-// Whether these fit with `top` at their tops, and include every placement that does.
-spec fn are_all_fits(
-  event: Event,
-  stops: Stops,
-  top: ParticleId,
-  pattern: Pattern,
-  found: [Placement],
-) -> Bool {
-  (every placement in found {
-    placement.particle == top and fits(event, stops, pattern, placement)
-  })
-    and every real: Placement {
-      if real.particle == top and fits(event, stops, pattern, real) { includes(found, real) }
-    }
-}
-
-spec fn is_memo(event: Event, stops: Stops, pattern: Pattern, memo: Memo?) -> Bool {
-  listed = memo else return true
-  every key, found in listed {
-    key.0 < pattern.daughters.size
-      and are_all_fits(event, stops, key.1, pattern.daughters[key.0], found)
-  }
-}
-
-spec fn is_made_of(parent: ParticleId, options: [List<Placement>], real: Placement) -> Bool {
-  real.particle == parent
-    and real.daughters.size == options.size
-    and real.daughters.all_distinct(daughter => daughter.particle)
-    and every i, daughter in real.daughters { includes(options[i], daughter) }
-}
-
-spec fn have_tops_first(options: [List<Placement>]) -> Bool {
-  every listed in options {
-    every option in listed { placements.has_top_first(option) }
-  }
-}
-
-proof fn options_have_tops_first(
-  event: Event,
-  stops: Stops,
-  usable: [List<ParticleId>],
-  pattern: Pattern,
-  options: [List<Placement>],
-) {
-  require options.size == pattern.daughters.size, usable.size == options.size
-  require every i in 0..options.size {
-    are_options(event, stops, usable[i], pattern.daughters[i], options[i])
-  }
-
-  claim have_tops_first(options)
-
-  prove every i in 0..options.size {
-    every option in options[i] { placements.has_top_first(option) }
-  } by {
-    fitting.fit_has_top_first(event, stops, pattern.daughters[i], option)
-  }
-}
+// Why no combination is lost: putting a real match's choices in rising order only moves particles
+// between places.
+part of combinations
 
 spec fn are_identities_of(identities: [List<ParticleId>], options: [Placement]) -> Bool {
   identities.size == options.size
-    and every i in 0..options.size { is_identity_of(identities[i], options[i]) }
+    and every i in 0..options.size { placements.is_identity_of(identities[i], options[i]) }
 }
 
 spec fn are_alike(a: [Placement], b: [Placement]) -> Bool {
