@@ -1,16 +1,16 @@
 // Lays a pattern over one particle of an event, in every way that fits.
 import ./assignments { Place }
 import ./candidates { are_candidates, fills, find_candidates }
-import ./combinations { combine, have_tops_first, is_made_of }
 import ./events { Event, ParticleId }
 import ./feasibility
+import ./fillings { Memo, fill_places }
 import ./final_states
 import ./fitting { fits }
 import ./patterns { Pattern }
 import ./placements { Placement, includes, is_same_match, places_filled_by, tops_of }
 import ./stops { Stops }
 
-part proofs/fillings, proofs/narrowing
+part proofs/matching, proofs/narrowing
 
 // Returns one placement for each set of particles that fits with `parent` at the top. They're in
 // order of identity.
@@ -39,7 +39,7 @@ pub fn find_at(
   found = if pattern.needs_final_state() {
     fill_from_final_states(event, parent, pattern, stops, candidates)
   } else {
-    var memo: Memo? = none
+    var memo = Memo.for_fillings(1)
     filled = fill_places(event, parent, pattern, stops, candidates, edit memo)
     prove every placement in filled { fits(event, stops, pattern, placement) } by {
       plain_filling_fits(event, stops, pattern, candidates, placement)
@@ -52,9 +52,6 @@ pub fn find_at(
   // `[a -> b ...]` can, so the same set may have been reached twice.
   if found.size > 1 { without_repeats(found) } else { found }
 }
-
-// What's been listed for one decay's places, by the place and the daughter that fills it.
-type Memo = Map<(Size, ParticleId), List<Placement>>
 
 // The particles that suit a place, and whether one of them suits a place that's written
 // differently.
@@ -80,7 +77,7 @@ fn fill_from_final_states(
 
   suitors = if pattern.has_sub_decay() { to_suitors(pattern, candidates) } else { [] }
   states = final_states.list_all(event, parent, pattern, stops, candidates)
-  var memo: Memo? = if states.size > 1 { Memo() } else { none }
+  var memo = Memo.for_fillings(states.size)
   var found = List<Placement>()
   for at, state in states {
     invariant every real: Placement {
@@ -106,15 +103,15 @@ fn fill_from(
   stops: Stops,
   suitors: [Suitors],
   state: [ParticleId],
-  edit memo: Memo?,
+  edit memo: Memo,
 ) -> List<Placement> {
   proved require final_states.is_state_of_size(
     event, stops, pattern, parent, pattern.daughters.size, state,
   )
   proved require event.particles.get(parent)?.name == pattern.name
-  proved require is_memo(event, stops, pattern, memo)
+  proved require memo.is_right(event, stops, pattern)
   proved require if pattern.has_sub_decay() { are_suitors(event, stops, parent, pattern, suitors) }
-  claim is_memo(event, stops, pattern, memo)
+  claim memo.is_right(event, stops, pattern)
   claim every found in result {
     found.particle == parent and fits(event, stops, pattern, found)
   }
@@ -236,83 +233,6 @@ fn fill_by_name(
   }
 
   Placement { particle: parent, daughters, may_pass_through: pattern.may_pass_through }
-}
-
-// Returns the ways to give each place one of its candidates.
-fn fill_places(
-  event: Event,
-  parent: ParticleId,
-  pattern: Pattern,
-  stops: Stops,
-  candidates: [List<ParticleId>],
-  edit memo: Memo?,
-) -> List<Placement> {
-  proved require candidates.size == pattern.daughters.size and is_memo(event, stops, pattern, memo)
-  claim is_memo(event, stops, pattern, memo)
-  claim every found in result {
-    found.particle == parent and fills(event, stops, pattern, candidates, found)
-  }
-
-  claim every real: Placement {
-    if real.particle == parent and fills(event, stops, pattern, candidates, real) {
-      includes(result, real)
-    }
-  }
-
-  // One daughter can have a great many placements, so only list them for a place that it fills in
-  // some match.
-  usable = feasibility.usable_candidates(candidates)
-
-  var options = List<List<Placement>>()
-  for at in 0..pattern.daughters.size {
-    invariant options.size == at and every i in 0..at {
-      are_options(event, stops, usable[i], pattern.daughters[i], options[i])
-    }
-
-    invariant every i in 0..at {
-      has_every_fit(event, stops, usable[i], pattern.daughters[i], options[i])
-    }
-
-    var found = List<Placement>()
-    for daughter in usable[at] {
-      found.append(find_once(event, daughter, pattern, at, stops, edit memo))
-    }
-
-    options.push(found)
-  }
-
-  proof options_have_tops_first(event, stops, usable, pattern, options)
-
-  // Each daughter of a real match has its like among the options for its place.
-  prove every real: Placement {
-    if real.particle == parent and fills(event, stops, pattern, candidates, real) {
-      is_made_of(parent, options, real)
-    }
-  }
-
-  combine(parent, options, pattern.may_pass_through)
-}
-
-// Returns the placements that fill one of a decay's places with this daughter at the top. A
-// daughter can be in a great many final states, and its own decay can be costly to search.
-fn find_once(
-  event: Event,
-  daughter: ParticleId,
-  pattern: Pattern,
-  place: Size,
-  stops: Stops,
-  edit memo: Memo?,
-) -> List<Placement> {
-  proved require place < pattern.daughters.size and is_memo(event, stops, pattern, memo)
-  claim is_memo(event, stops, pattern, memo)
-  claim are_all_fits(event, stops, daughter, pattern.daughters[place], result)
-
-  wanted = pattern.daughters[place]
-  if edit memo is some(listed) and not wanted.daughters.is_empty() {
-    listed.get_or_insert_by((place, daughter), () => find_at(event, daughter, wanted, stops))
-  } else {
-    find_at(event, daughter, wanted, stops)
-  }
 }
 
 fn without_repeats(take placements: List<Placement>) -> List<Placement> {

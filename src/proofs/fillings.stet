@@ -1,113 +1,5 @@
-// Why filling the places, from the parent's daughters or from a final state, makes a fit.
-part of matching
-
-import ../feasibility
-
-proof fn plain_filling_fits(
-  event: Event,
-  stops: Stops,
-  pattern: Pattern,
-  candidates: [List<ParticleId>],
-  placement: Placement,
-) {
-  require not pattern.needs_final_state(),
-    are_candidates(event, stops, placement.particle, pattern, candidates)
-  require fills(event, stops, pattern, candidates, placement)
-  claim fits(event, stops, pattern, placement)
-
-  if pattern.daughters.size > 0 {
-    final_states.daughters_are_final_state(
-      event,
-      stops,
-      pattern,
-      placement.particle,
-      tops_of(placement.daughters),
-    )
-  }
-}
-
-proof fn uses_whole_state(
-  event: Event,
-  stops: Stops,
-  pattern: Pattern,
-  parent: ParticleId,
-  state: [ParticleId],
-  tops: [ParticleId],
-) {
-  require final_states.is_state_of_size(event, stops, pattern, parent, tops.size, state)
-  require tops.all_distinct(top => top), every top in tops { state.has(top) }
-  claim final_states.have_same_particles(state, tops)
-    and final_states.is_final_state(event, stops, pattern, parent, tops)
-
-  pigeonhole(tops, top => top, state)
-}
-
-// Whether these are different particles of the state, for the pattern's first few bare names.
-spec fn are_named(
-  event: Event,
-  pattern: Pattern,
-  state: [ParticleId],
-  daughters: [Placement],
-) -> Bool {
-  daughters.size <= pattern.daughters.size
-    and daughters.all_distinct(daughter => daughter.particle)
-    and every i, daughter in daughters {
-      state.has(daughter.particle)
-        and daughter.daughters.size == 0
-        and pattern.daughters[i].daughters.size == 0
-        and event.particles.get(daughter.particle)?.name == pattern.daughters[i].name
-    }
-}
-
-proof fn names_fit(
-  event: Event,
-  stops: Stops,
-  pattern: Pattern,
-  state: [ParticleId],
-  placement: Placement,
-) {
-  require final_states.is_state_of_size(
-    event, stops, pattern, placement.particle, pattern.daughters.size, state,
-  )
-  require event.particles.get(placement.particle)?.name == pattern.name
-  require placement.daughters.size == state.size,
-    are_named(event, pattern, state, placement.daughters)
-  claim fits(event, stops, pattern, placement)
-    and final_states.have_same_particles(state, tops_of(placement.daughters))
-
-  uses_whole_state(event, stops, pattern, placement.particle, state, tops_of(placement.daughters))
-}
-
-proof fn names_count_once(daughters: [Placement], id: ParticleId) {
-  require daughters.all_distinct(daughter => daughter.particle),
-    every daughter in daughters { daughter.daughters.size == 0 }
-  decreases daughters.size
-  claim daughters.sum(daughter => places_filled_by(id, daughter))
-    == if any daughter in daughters { daughter.particle == id } { 1 } else { 0 }
-
-  if daughters.size > 0 { names_count_once(daughters[..daughters.size - 1], id) }
-}
-
-proof fn names_make_one_match(
-  event: Event,
-  stops: Stops,
-  pattern: Pattern,
-  a: Placement,
-  b: Placement,
-) {
-  require every wanted in pattern.daughters { wanted.daughters.size == 0 }
-  require fits(event, stops, pattern, a), fits(event, stops, pattern, b), a.particle == b.particle
-  require final_states.have_same_particles(tops_of(a.daughters), tops_of(b.daughters))
-  claim is_same_match(a, b)
-
-  prove every i in 0..pattern.daughters.size {
-    a.daughters[i].daughters.size == 0 and b.daughters[i].daughters.size == 0
-  }
-
-  prove every id: ParticleId { places_filled_by(id, a) == places_filled_by(id, b) } by {
-    names_count_once(a.daughters, id)
-  }
-}
+// Why a place's options are just the placements that fit it.
+part of fillings
 
 // Whether `found` includes every placement that fits with one of these particles at its top.
 spec fn has_every_fit(
@@ -150,14 +42,6 @@ spec fn are_all_fits(
     }
 }
 
-spec fn is_memo(event: Event, stops: Stops, pattern: Pattern, memo: Memo?) -> Bool {
-  listed = memo else return true
-  every key, found in listed {
-    key.0 < pattern.daughters.size
-      and are_all_fits(event, stops, key.1, pattern.daughters[key.0], found)
-  }
-}
-
 proof fn options_have_tops_first(
   event: Event,
   stops: Stops,
@@ -170,7 +54,7 @@ proof fn options_have_tops_first(
     are_options(event, stops, usable[i], pattern.daughters[i], options[i])
   }
 
-  claim have_tops_first(options)
+  claim combinations.have_tops_first(options)
 
   prove every i in 0..options.size {
     every option in options[i] { placements.has_top_first(option) }
