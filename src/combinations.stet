@@ -62,8 +62,9 @@ pub fn combine(
   combined
 }
 
-// Places are of one kind if the same particles can fill them. Comparing those, and not the
-// patterns, also catches identical daughters that are written in different ways.
+// Places of one kind have to be interchangeable, which they are if their options hold the same
+// particles. Comparing those, and not the patterns, also catches identical daughters that are
+// written in different ways.
 fn to_places(options: [List<Placement>]) -> List<Place> {
   claim result.size == options.size
   claim every i, place in result { is_place_for(options, i, place) }

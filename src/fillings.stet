@@ -3,7 +3,7 @@ import ./candidates { fills }
 import ./combinations
 import ./events { Event, ParticleId }
 import ./feasibility
-import ./fitting { fits }
+import ./fitting { are_all_fits, fits }
 import ./matching
 import ./patterns { Pattern }
 import ./placements { Placement, includes }

@@ -2,7 +2,7 @@
 import ./events { Event, ParticleId }
 import ./final_states
 import ./patterns { Pattern }
-import ./placements { Placement, places_filled_by, tops_of }
+import ./placements { Placement, includes, places_filled_by, tops_of }
 import ./stops { Stops }
 
 part proofs/fitting
@@ -24,5 +24,21 @@ pub spec fn fits(event: Event, stops: Stops, pattern: Pattern, placement: Placem
     and placement.daughters.all_distinct(daughter => daughter.particle)
     and every i, daughter in placement.daughters {
       fits(event, stops, pattern.daughters[i], daughter)
+    }
+}
+
+// Whether these fit with `top` at their tops, and include every placement that does.
+pub spec fn are_all_fits(
+  event: Event,
+  stops: Stops,
+  top: ParticleId,
+  pattern: Pattern,
+  found: [Placement],
+) -> Bool {
+  (every placement in found {
+    placement.particle == top and fits(event, stops, pattern, placement)
+  })
+    and every real: Placement {
+      if real.particle == top and fits(event, stops, pattern, real) { includes(found, real) }
     }
 }

@@ -26,22 +26,6 @@ spec fn are_options(
   }
 }
 
-// Whether these fit with `top` at their tops, and include every placement that does.
-spec fn are_all_fits(
-  event: Event,
-  stops: Stops,
-  top: ParticleId,
-  pattern: Pattern,
-  found: [Placement],
-) -> Bool {
-  (every placement in found {
-    placement.particle == top and fits(event, stops, pattern, placement)
-  })
-    and every real: Placement {
-      if real.particle == top and fits(event, stops, pattern, real) { includes(found, real) }
-    }
-}
-
 proof fn options_have_tops_first(
   event: Event,
   stops: Stops,

@@ -1,11 +1,11 @@
 // Why identical places can be given a final state's particles in order: any real match is one of
 // those, with the daughters in such places swapped.
-part of matching
+part of state_matching
 
 // Whether a place that isn't marked as contested only shares its particles with identical ones.
-spec fn are_contests_marked(pattern: Pattern, suitors: [Suitors]) -> Bool {
-  suitors.size == pattern.daughters.size and every i, place in suitors {
-    every j, other in suitors {
+spec fn are_contests_marked(pattern: Pattern, sets: [CandidateSet]) -> Bool {
+  sets.size == pattern.daughters.size and every i, place in sets {
+    every j, other in sets {
       every id: ParticleId {
         if not place.is_contested and place.ids.has(id) and other.ids.has(id) {
           not other.is_contested and pattern.daughters[j] == pattern.daughters[i]
@@ -15,29 +15,33 @@ spec fn are_contests_marked(pattern: Pattern, suitors: [Suitors]) -> Bool {
   }
 }
 
-spec fn are_suitors(
+spec fn are_candidate_sets(
   event: Event,
   stops: Stops,
   parent: ParticleId,
   pattern: Pattern,
-  suitors: [Suitors],
+  sets: [CandidateSet],
 ) -> Bool {
-  are_contests_marked(pattern, suitors) and every real: Placement {
+  are_contests_marked(pattern, sets) and every real: Placement {
     if real.particle == parent and fits(event, stops, pattern, real) {
-      every i, daughter in real.daughters { suitors[i].ids.has(daughter.particle) }
+      every i, daughter in real.daughters { sets[i].ids.has(daughter.particle) }
     }
   }
 }
 
 // Whether each of the first few places has all of the state's particles that suit it if it's
 // contested, and otherwise one of its own.
-spec fn is_narrowed(suitors: [Suitors], state: [ParticleId], narrowed: [List<ParticleId>]) -> Bool {
-  narrowed.size <= suitors.size
+spec fn is_narrowed(
+  sets: [CandidateSet],
+  state: [ParticleId],
+  narrowed: [List<ParticleId>],
+) -> Bool {
+  narrowed.size <= sets.size
     and (every i, ids in narrowed {
-      (every id in ids { state.has(id) and suitors[i].ids.has(id) })
-        and if suitors[i].is_contested {
+      (every id in ids { state.has(id) and sets[i].ids.has(id) })
+        and if sets[i].is_contested {
           every id in state {
-            if suitors[i].ids.has(id) { ids.has(id) }
+            if sets[i].ids.has(id) { ids.has(id) }
           }
         } else {
           ids.size == 1
@@ -45,7 +49,7 @@ spec fn is_narrowed(suitors: [Suitors], state: [ParticleId], narrowed: [List<Par
     })
     and every i in 0..narrowed.size {
       every j in 0..i {
-        suitors[i].is_contested or suitors[j].is_contested or narrowed[i][0] != narrowed[j][0]
+        sets[i].is_contested or sets[j].is_contested or narrowed[i][0] != narrowed[j][0]
       }
     }
 }
@@ -75,28 +79,28 @@ proof fn narrowing_loses_nothing(
   event: Event,
   stops: Stops,
   pattern: Pattern,
-  suitors: [Suitors],
+  sets: [CandidateSet],
   state: [ParticleId],
   narrowed: [List<ParticleId>],
   real: Placement,
 ) {
-  require are_contests_marked(pattern, suitors), narrowed.size == suitors.size
-  require is_narrowed(suitors, state, narrowed), fits(event, stops, pattern, real)
+  require are_contests_marked(pattern, sets), narrowed.size == sets.size
+  require is_narrowed(sets, state, narrowed), fits(event, stops, pattern, real)
   require final_states.have_same_particles(state, tops_of(real.daughters))
-  require every i, daughter in real.daughters { suitors[i].ids.has(daughter.particle) }
+  require every i, daughter in real.daughters { sets[i].ids.has(daughter.particle) }
   claim any ordered: Placement {
     ordered.particle == real.particle
       and fills(event, stops, pattern, narrowed, ordered)
       and is_same_match(ordered, real)
   }
 
-  spec sources = range_list(0, suitors.size)
-    .map(i => if suitors[i].is_contested { i } else { holder_of(real, narrowed[i][0], i) })
+  spec sources = range_list(0, sets.size)
+    .map(i => if sets[i].is_contested { i } else { holder_of(real, narrowed[i][0], i) })
   prove every i, source in sources {
     0 <= source < real.daughters.size
       and narrowed[i].has(real.daughters[source].particle)
       and pattern.daughters[source] == pattern.daughters[i]
-      and suitors[source].is_contested == suitors[i].is_contested
+      and sets[source].is_contested == sets[i].is_contested
   }
 
   spec daughters = sources.map(source => real.daughters[source])

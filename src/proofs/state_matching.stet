@@ -1,30 +1,7 @@
-// Why filling the places, from the parent's daughters or from a final state, makes a fit.
-part of matching
+// Why filling the places from a final state makes a fit, and why bare names make just one.
+part of state_matching
 
 import ../feasibility
-
-proof fn plain_filling_fits(
-  event: Event,
-  stops: Stops,
-  pattern: Pattern,
-  candidates: [List<ParticleId>],
-  placement: Placement,
-) {
-  require not pattern.needs_final_state(),
-    are_candidates(event, stops, placement.particle, pattern, candidates)
-  require fills(event, stops, pattern, candidates, placement)
-  claim fits(event, stops, pattern, placement)
-
-  if pattern.daughters.size > 0 {
-    final_states.daughters_are_final_state(
-      event,
-      stops,
-      pattern,
-      placement.particle,
-      tops_of(placement.daughters),
-    )
-  }
-}
 
 proof fn uses_whole_state(
   event: Event,
