@@ -59,23 +59,22 @@ proof fn kinds_decide_particles(
   }
 }
 
-spec fn index_of_match(options: [Placement], real: Placement) -> Size {
-  claim if includes(options, real) and options.size <= 1 << 56 {
-    result < options.size
+spec fn index_of_match(options: [Placement], real: Placement) -> Int {
+  claim if includes(options, real) {
+    0 <= result < options.size
       and options[result].particle == real.particle
       and is_same_match(options[result], real)
   }
 
-  at = options.find_where(
-    option => option.particle == real.particle and is_same_match(option, real)
-  )
-  if at is some(index) and index <= 1 << 56 { index } else { 0 }
+  options.find_where(option => option.particle == real.particle and is_same_match(option, real))
+    else 0
 }
 
-// The choices that hold the same particles as a real match's daughters.
+// The choices that hold the same particles as a real match's daughters. A list in a spec function
+// may be too long to index by a Size, but no real one is, so the 0 is never used.
 spec fn way_of(options: [List<Placement>], real: Placement) -> [Size] {
   range_list(0, min(options.size, real.daughters.size))
-    .map(i => index_of_match(options[i], real.daughters[i]))
+    .map(i => Size.of(index_of_match(options[i], real.daughters[i])) else 0)
 }
 
 proof fn real_match_has_a_way(

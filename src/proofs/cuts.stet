@@ -338,7 +338,11 @@ proof fn extension_is_sound(
       } by {
         prove is_sound(tree, count, tree[at].end, earlier, cut[1..])
       }
-    } else if tree[at].end > at + 1 and made.passes_parent and has_way(next, made, cut) {}
+    } else if tree[at].end > at + 1 and made.passes_parent and has_way(next, made, cut) {
+      // The node is passed through. If it isn't that or picked, it's left over, which needs no
+      // help.
+      prove is_sound(tree, count, at + 1, made, cut)
+    }
   }
 }
 
@@ -353,9 +357,7 @@ proof fn picking_is_kept(
   ways: Ways,
   earlier: Progress,
 ) {
-  require is_tree(tree),
-    1 <= at < tree.size <= 1 << 48,
-    is_extension(tree, kinds, at, next, after, ways)
+  require is_tree(tree), 1 <= at < tree.size, is_extension(tree, kinds, at, next, after, ways)
   require are_kinds(places, kinds), is_answer(tree, places, picks), picks.has(at)
   require is_filed(tree, places, kinds, picks, tree[at].end, after, earlier)
   claim is_kept(tree, places, kinds, picks, at, ways)
@@ -394,9 +396,7 @@ proof fn passing_is_kept(
   ways: Ways,
   made: Progress,
 ) {
-  require is_tree(tree),
-    1 <= at < tree.size <= 1 << 48,
-    is_extension(tree, kinds, at, next, after, ways)
+  require is_tree(tree), 1 <= at < tree.size, is_extension(tree, kinds, at, next, after, ways)
   require not picks.has(at), is_passed(tree, picks, at)
   require is_filed(tree, places, kinds, picks, at + 1, next, made)
   claim is_filed(tree, places, kinds, picks, at, ways, made)
@@ -413,9 +413,7 @@ proof fn leaving_is_kept(
   ways: Ways,
   earlier: Progress,
 ) {
-  require is_tree(tree),
-    1 <= at < tree.size <= 1 << 48,
-    is_extension(tree, kinds, at, next, after, ways)
+  require is_tree(tree), 1 <= at < tree.size, is_extension(tree, kinds, at, next, after, ways)
   require not has_pick(picks, at, tree[at].end), tree[at].may_leave
   require is_filed(tree, places, kinds, picks, tree[at].end, after, earlier)
   claim is_kept(tree, places, kinds, picks, at, ways)
@@ -441,9 +439,7 @@ proof fn walk_goes_on(
   after: Ways,
   ways: Ways,
 ) {
-  require is_tree(tree),
-    1 <= at < tree.size <= 1 << 48,
-    is_extension(tree, kinds, at, next, after, ways)
+  require is_tree(tree), 1 <= at < tree.size, is_extension(tree, kinds, at, next, after, ways)
   require are_kinds(places, kinds)
   require are_ways(tree, places, kinds, at + 1, next),
     are_ways(tree, places, kinds, tree[at].end, after)
@@ -488,7 +484,7 @@ proof fn dead_ends_lose_nothing(
   ways: Ways,
   kept: Ways,
 ) {
-  require is_tree(tree), 1 <= at < tree.size <= 1 << 48, is_supply(kinds, at, supply)
+  require is_tree(tree), 1 <= at < tree.size, is_supply(kinds, at, supply)
   require are_ways(tree, places, kinds, at, ways), is_narrowed(ways, supply, kept)
   claim are_ways(tree, places, kinds, at, kept)
 
@@ -506,10 +502,7 @@ proof fn dead_ends_lose_nothing(
 }
 
 proof fn walk_ends(tree: [Node], places: [Suits], kinds: [Kind], ways: Ways, finished: Progress) {
-  require is_tree(tree),
-    tree.size <= 1 << 48,
-    places.size > 0,
-    are_ways(tree, places, kinds, 1, ways)
+  require is_tree(tree), places.size > 0, are_ways(tree, places, kinds, 1, ways)
   require finished.passes_parent,
     finished.open.size == kinds.size,
     every count in finished.open { count == 0 }

@@ -62,16 +62,12 @@ spec fn is_laid_out(
     and outlines.is_tree_of(event, pattern, outline, tree)
 }
 
-spec fn position_of(outline: [Entry], id: ParticleId) -> Size {
-  claim if outlines.lists(outline, id) and outline.size <= 1 << 48 {
-    result < outline.size and outline[result].particle == id
+spec fn position_of(outline: [Entry], id: ParticleId) -> Int {
+  claim if outlines.lists(outline, id) {
+    0 <= result < outline.size and outline[result].particle == id
   }
 
-  if outline.find_where(entry => entry.particle == id) is some(at) and at <= 1 << 48 {
-    at
-  } else {
-    0
-  }
+  outline.find_where(entry => entry.particle == id) else 0
 }
 
 proof fn descendants_follow(
@@ -205,8 +201,7 @@ proof fn cut_is_final_state(
 ) {
   require is_laid_out(event, stops, pattern, parent, outline, tree),
     are_at(outline, cut, tops),
-    cuts.is_cut(tree, cut, 1),
-    outline.size <= 1 << 48
+    cuts.is_cut(tree, cut, 1)
   claim is_final_state(event, stops, pattern, parent, tops)
 
   prove every at in cut {
@@ -284,7 +279,7 @@ proof fn cuts_are_final_states(
   places: [cuts.Suits],
   found: Family?,
 ) {
-  require is_laid_out(event, stops, pattern, parent, outline, tree), outline.size <= 1 << 48
+  require is_laid_out(event, stops, pattern, parent, outline, tree)
   require places.size == candidates.size,
     every i in 0..places.size { are_suits(outline, candidates[i], places[i]) }
   require every cut: List<Size> {
@@ -317,7 +312,7 @@ proof fn cuts_are_final_states(
       is_found(outline, found, tops)
     }
   } by {
-    spec picks = tops.map(top => position_of(outline, top))
+    spec picks = tops.map(top => Size(position_of(outline, top)))
     prove every i in 0..tops.size {
       picks[i] < outline.size and outline[picks[i]].particle == tops[i]
     } by {
@@ -326,22 +321,6 @@ proof fn cuts_are_final_states(
 
     final_state_is_cut(event, stops, pattern, parent, outline, tree, picks, tops)
     picks_are_found(outline, found, picks, tops)
-  }
-}
-
-pub proof fn order_is_ignored(
-  event: Event,
-  stops: Stops,
-  pattern: Pattern,
-  parent: ParticleId,
-  state: [ParticleId],
-  tops: [ParticleId],
-) {
-  require is_final_state(event, stops, pattern, parent, state), have_same_particles(state, tops)
-  claim is_final_state(event, stops, pattern, parent, tops)
-
-  prove every id: ParticleId {
-    is_passed(event, parent, tops, id) == is_passed(event, parent, state, id)
   }
 }
 

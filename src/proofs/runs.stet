@@ -46,13 +46,12 @@ proof fn runs_keep_validity(
   claim is_valid(places, choices)
 }
 
-spec fn run_of(runs: [Run], option: Int) -> Size {
-  claim if runs.size <= 1 << 56 and any run in runs { run.start <= option < run.end } {
-    result < runs.size and runs[result].start <= option < runs[result].end
+spec fn run_of(runs: [Run], option: Int) -> Int {
+  claim if any run in runs { run.start <= option < run.end } {
+    0 <= result < runs.size and runs[result].start <= option < runs[result].end
   }
 
-  at = runs.find_where(run => run.start <= option < run.end)
-  if at is some(index) and index <= 1 << 56 { index } else { 0 }
+  runs.find_where(run => run.start <= option < run.end) else 0
 }
 
 proof fn way_has_runs(places: [Place], runs: [List<Run>], by_run: [Place], way: Choices) {
@@ -62,7 +61,7 @@ proof fn way_has_runs(places: [Place], runs: [List<Run>], by_run: [Place], way: 
     is_rising_way(by_run, chosen) and is_within(runs, chosen, way, places.size)
   }
 
-  spec chosen = range_list(0, way.size).map(at => run_of(runs[at], way[at]))
+  spec chosen = range_list(0, way.size).map(at => Size(run_of(runs[at], way[at])))
   prove is_within(runs, chosen, way, places.size)
   prove every i in 0..way.size { by_run[i].options[chosen[i]] == places[i].options[way[i]] }
 }
