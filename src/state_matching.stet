@@ -90,8 +90,7 @@ fn fill_by_name(
   }
 
   var unplaced = copy state, daughters = List<Placement>()
-  for at, wanted in pattern.daughters {
-    invariant daughters.size == at and are_named(event, pattern, state, daughters)
+  for wanted in pattern.daughters {
     invariant unplaced.all_distinct(id => id)
     invariant every id in unplaced {
       state.has(id) and every daughter in daughters { daughter.particle != id }

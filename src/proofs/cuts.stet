@@ -300,14 +300,6 @@ spec fn are_ways(tree: [Node], places: [Suits], kinds: [Kind], at: Size, ways: W
 proof fn walk_starts(tree: [Node], places: [Suits], kinds: [Kind], ways: Ways) {
   require is_tree(tree), are_kinds(places, kinds), are_first_ways(kinds, ways)
   claim are_ways(tree, places, kinds, tree.size, ways)
-
-  prove every picks: List<Size> {
-    every made: Progress {
-      if is_answer(tree, places, picks) and is_start(kinds, made) and has_way(ways, made, []) {
-        is_filed(tree, places, kinds, picks, tree.size, ways, made)
-      }
-    }
-  }
 }
 
 proof fn extension_is_sound(
@@ -339,8 +331,7 @@ proof fn extension_is_sound(
         prove is_sound(tree, count, tree[at].end, earlier, cut[1..])
       }
     } else if tree[at].end > at + 1 and made.passes_parent and has_way(next, made, cut) {
-      // The node is passed through. If it isn't that or picked, it's left over, which needs no
-      // help.
+      // The node is passed through. The third move, leaving it over, needs no step.
       prove is_sound(tree, count, at + 1, made, cut)
     }
   }
@@ -523,10 +514,6 @@ proof fn walk_ends(tree: [Node], places: [Suits], kinds: [Kind], ways: Ways, fin
   } by {
     prove every made: Progress {
       if is_filed(tree, places, kinds, picks, 1, ways, made) { made == finished }
-    } by {
-      prove every i in 0..kinds.size { made.open[i] == 0 } by {
-        open_at_ends(places, picks, places.size, kinds[i].suits, tree.size)
-      }
     }
 
     prove every at: Size { picked_in(picks, 1, tree.size).has(at) == picks.has(at) } by {

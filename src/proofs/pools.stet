@@ -30,7 +30,10 @@ proof fn same_members_count_alike(a: Pool, b: Pool) {
 
   // Each set is no larger than its counterpart.
   pigeonhole(a.matches.keys(), ids => ids, b.matches.keys())
+
+  // The prover doesn't need this direction, but it's the other half of the reason.
   pigeonhole(b.matches.keys(), ids => ids, a.matches.keys())
+
   pigeonhole(a.as_written.keys(), ids => ids, b.as_written.keys())
   pigeonhole(b.as_written.keys(), ids => ids, a.as_written.keys())
   pigeonhole(a.tops.keys(), id => id, b.tops.keys())
