@@ -294,8 +294,9 @@ fn room_for(places: [Place], at: Size) -> Int {
 }
 
 // Adds these choices, followed by each of the options from `start` to `end`. The last one takes the
-// list itself, so nothing is copied unless the search branches.
-fn push_extensions(edit ways: List<Choices>, take choices: Choices, start: Size, end: Int) {
+// list itself, so nothing is copied unless the search branches. It's the innermost loop, so it's
+// inline.
+inline fn push_extensions(edit ways: List<Choices>, take choices: Choices, start: Size, end: Int) {
   claim every kept in old ways { ways.has(kept) }
   claim every longer in ways {
     (old ways).has(longer) or follows(longer, old choices, start, end)
