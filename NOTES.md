@@ -34,10 +34,6 @@ None.
   the program, since ignoring those names would silently change a count.
 - Each pattern's row is counted separately, so the same particles can count in two rows. Two matches
   may share some particles.
-- In `Z -> [J/psi -> e+ e-]`, `Z => e+ e-` and `J/psi -> e+ e-` find two different decays, and the
-  total counts both.
-- `--conjugate` applies to every pattern of the run. A pattern with a particle that the table leaves
-  out is refused, since guessing that it's its own antiparticle would silently lose matches.
 - The table may repeat a pair, but not give a particle two antiparticles.
 - A `#` straight after a name is refused, so that a printed match isn't misread as a bare name.
   Whatever follows that `#`, the message says that a comment needs a space first.
