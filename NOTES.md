@@ -36,7 +36,6 @@ None.
   may share some particles.
 - The table may repeat a pair, but not give a particle two antiparticles.
 - A `#` straight after a name is refused, so that a printed match isn't misread as a bare name.
-  Whatever follows that `#`, the message says that a comment needs a space first.
 - Private-use and unassigned characters count as invisible, so a name can't have them.
 - Whatever else some programs end a line with is refused as a bare CR is, even in a comment: NUL,
   VT, FF, FS, GS, RS, U+0085, U+2028 and U+2029. A CR or an FF is let through if only spaces follow
